@@ -1,0 +1,73 @@
+// The whole life of one flash: every ray of each of its seven colors.
+import ./aim { Aim }
+import ./geometry { Course }
+import ./ray { Light, Ray, follow }
+import ./spectrum { Color, full_brightness }
+import ./stone { Stone }
+import ./target { Target }
+
+pub type Beam { pub readonly key color: Color, pub readonly rays: List<Ray> }
+  // At every moment, all of a color's light adds up to just what left the lamp.
+  claim every time: Int {
+    if time >= 0 { @rays.sum(ray => held_by(ray, time)) == full_brightness }
+  }
+
+pub type Flash { pub readonly beams: List<Beam> }
+  claim @beams.size == 7
+  claim every i in 0..7 { Int(@beams[i].color) == i }
+
+// A ray that meets a facet hands its light on there. Any other keeps it, wherever it ended up.
+spec fn held_by(ray: Ray, time: Int) -> Int {
+  has_handed_on = ray.fate is :met(_, _, _) and time >= ray.light.start + ray.ticks
+  if has_handed_on { 0 } else { set_off_by(ray.light, time) }
+}
+
+spec fn set_off_by(light: Light, time: Int) -> Int {
+  if time >= light.start { light.brightness } else { 0 }
+}
+
+pub fn Flash.new(stone: Stone, targets: [Target], aim: Aim) -> Flash {
+  course = aim.course(stone)
+  Flash { beams: Color.all.map(color => trace_beam(color, course, stone, targets)) }
+}
+
+fn trace_beam(color: Color, course: Course, stone: Stone, targets: [Target]) -> Beam {
+  claim result.color == color
+
+  // Light is only ever caught by a target of its own color, and from that target's facet.
+  claim every ray in result.rays {
+    if ray.fate is :caught {
+      any target in targets {
+        target.color == color and ray.light.exit_facet == target.facet
+      }
+    }
+  }
+
+  var rays = List<Ray>()
+  var waiting: List<Light> = [Light { course, brightness: full_brightness }]
+  while waiting.pop() is some(light) {
+    invariant every time: Int {
+      if time >= 0 {
+        rays.sum(ray => held_by(ray, time)) + waiting.sum(next => set_off_by(next, time))
+          == full_brightness
+      }
+    }
+
+    ray = follow(light, color, stone, targets)
+    waiting.append(ray.offspring())
+    rays.push(ray)
+  }
+
+  Beam { color, rays }
+}
+
+pub fn Flash.beam(self, color: Color) -> read Beam {
+  claim result.color == color
+
+  @beams[Int(color)]
+}
+
+// The time when the last of the light has stopped.
+pub fn Flash.end(self) -> Int {
+  @beams.flat_map(beam => beam.rays.map(ray => ray.end())).max() else 0
+}

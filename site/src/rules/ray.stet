@@ -1,0 +1,103 @@
+// One straight stretch of one color's path, and what it splits into at its end.
+import ./geometry { Course, Vector }
+import ./optics { Material, Meeting, to_sine }
+import ./spectrum { Brightness, Color, full_brightness }
+import ./stone { Hit, Stone }
+import ./target { Target }
+
+// Light could bounce for ever, so it's counted as lost once it's this faint or has turned this
+// often.
+const faintest = full_brightness / 200
+const most_turns = 16
+
+// Light that's setting off in a straight line. Times are in ticks, and light in air takes 1,000
+// of them to cross one unit of the bench.
+pub data Light {
+  course: Course,
+  brightness: Brightness,
+  material: Material = :air,
+  start: Int = 0,
+  turns: Int = 0,
+  exit_facet: Int? = none,
+}
+
+// A ray that meets a facet has a normal there, which points the way that the ray was going.
+pub type Fate = met(meeting: Meeting, normal: Vector, facet: Int?) | caught | escaped | lost
+
+pub data Ray { light: Light, length: F64, ticks: Int where it >= 0, fate: Fate }
+
+pub fn Ray.end(self) -> Int { @light.start + @ticks }
+pub fn Ray.end_point(self) -> Vector { @light.course.point_at(@length) }
+
+// Follows light until something stops it or turns it.
+pub fn follow(light: Light, color: Color, stone: Stone, targets: [Target]) -> Ray {
+  claim identical(result.light, light)
+  claim if result.fate is :caught {
+    any target in targets { target.color == color and light.exit_facet == target.facet }
+  }
+
+  (length, fate) = next_stop(light, color, stone, targets)
+  ticks = (length * F64(light.material.index(color))).round().to_int_clamped(low: 0)
+  Ray { light, length, ticks, fate }
+}
+
+fn next_stop(light: Light, color: Color, stone: Stone, targets: [Target]) -> (F64, Fate) {
+  if light.brightness < faintest or light.turns > most_turns { return (0.0, :lost) }
+  if stone.first_hit(light.course) is some(hit) {
+    return (hit.distance, fate_at(hit, light, color, stone))
+  }
+
+  for target in targets {
+    if target.color != color or light.exit_facet != target.facet { continue }
+    if target.distance_along(light.course) is some(distance) { return (distance, :caught) }
+  }
+
+  (light.course.distance_to_rail(), :escaped)
+}
+
+fn fate_at(hit: Hit, light: Light, color: Color, stone: Stone) -> Fate {
+  (point, heading) = (light.course.point_at(hit.distance), light.course.heading)
+
+  // A corner has no one angle to turn light by.
+  if stone.has_corner_at(point) { return :lost }
+
+  normal = hit.edge.normal() * hit.edge.normal().dot(heading).sign()
+  :clear(beyond) = stone.filling_at(point + normal * 1e-5) else return :lost
+  sine = to_sine(heading.cross(normal))
+  :met(Meeting { color, from: light.material, to: beyond, sine }, normal, hit.facet)
+}
+
+// The light that sets off from the ray's end: first what's reflected, and then what gets through.
+pub fn Ray.offspring(self) -> List<Light> {
+  claim every light in result { light.start == @light.start + @ticks }
+  claim match @fate {
+    :met(meeting, _, _) => result.sum(light => light.brightness) == @light.brightness
+      and result.size == (if meeting.can_escape() and @light.brightness > 0 { 2 } else { 1 })
+    else => result.is_empty()
+  }
+
+  :met(meeting, normal, facet) = @fate else return []
+  split = meeting.split(@light.brightness)
+  forward = normal * @light.course.heading.dot(normal)
+  sideways = @light.course.heading - forward
+  reflected = Light {
+    course: Course { from: @end_point(), heading: sideways - forward },
+    brightness: split.reflected,
+    material: meeting.from,
+    start: @end(),
+    turns: @light.turns + 1,
+  }
+
+  if split.passed == 0 { return [reflected] }
+
+  bent = sideways * meeting.index_ratio() + normal * meeting.far_cosine()
+  passed = Light {
+    ..reflected,
+    course: Course { from: @end_point(), heading: bent.unit() },
+    brightness: split.passed,
+    material: meeting.to,
+    exit_facet: if @light.turns > 0 { facet } else { none },
+  }
+
+  [reflected, passed]
+}
