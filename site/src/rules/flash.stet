@@ -17,7 +17,7 @@ pub type Flash { pub readonly beams: List<Beam> }
   claim every i in 0..7 { Int(@beams[i].color) == i }
 
 // A ray that meets a facet hands its light on there. Any other keeps it, wherever it ended up.
-spec fn held_by(ray: Ray, time: Int) -> Int {
+pub spec fn held_by(ray: Ray, time: Int) -> Int {
   has_handed_on = ray.fate is :met(_, _, _) and time >= ray.light.start + ray.ticks
   if has_handed_on { 0 } else { set_off_by(ray.light, time) }
 }

@@ -1,0 +1,69 @@
+// What a flash has done so far, and why it missed a target.
+import ./flash { Beam, Flash, held_by }
+import ./ray { Ray }
+import ./spectrum { full_brightness }
+import ./target { Target, needed_brightness, target_radius }
+
+// Where one color's light is at one moment.
+pub data Tally { moving: Int = 0, caught: Int = 0, escaped: Int = 0, lost: Int = 0 }
+
+pub fn tally(beam: Beam, time: Int) -> Tally {
+  claim if time >= 0 {
+    result.moving + result.caught + result.escaped + result.lost == full_brightness
+  }
+
+  claim result.moving >= 0 and result.caught >= 0 and result.escaped >= 0 and result.lost >= 0
+
+  var sums = Tally {}
+  for at, ray in beam.rays {
+    invariant sums.moving + sums.caught + sums.escaped + sums.lost
+      == beam.rays[..at].sum(done => held_by(done, time))
+
+    if time < ray.light.start { continue }
+    brightness = ray.light.brightness
+    match ray.fate {
+      _ if time < ray.end() => sums.moving += brightness
+      :caught => sums.caught += brightness
+      :escaped => sums.escaped += brightness
+      :lost => sums.lost += brightness
+      :met(_, _, _) => continue
+    }
+  }
+
+  sums
+}
+
+pub fn is_lit(flash: Flash, target: Target, time: Int) -> Bool {
+  tally(flash.beam(target.color), time).caught >= needed_brightness
+}
+
+pub fn lights_all(flash: Flash, targets: [Target], time: Int) -> Bool {
+  targets.all(target => is_lit(flash, target, time))
+}
+
+pub type Verdict = lit | wide(degrees: F64) | faint | wrong_facet | trapped | astray
+
+// If a target stays dark, this is the nearest that its color came to lighting it.
+pub fn verdict(flash: Flash, target: Target) -> Verdict {
+  if is_lit(flash, target, flash.end()) { return :lit }
+
+  rays = flash.beam(target.color).rays
+  bright = rays.filter(ray => ray.light.brightness >= needed_brightness)
+  leaving = bright.filter(ray => ray.light.exit_facet is not none)
+  misses = leaving.filter(ray => ray.light.exit_facet == target.facet)
+  if misses.map(ray => degrees_wide(ray, target)).min() is some(degrees) { return :wide(degrees) }
+  if leaving.any(ray => target.distance_along(ray.light.course) is not none) { return :wrong_facet }
+  if rays.any(ray => ray.fate is :caught) { return :faint }
+  if bright.any(ray => is_trapped_at(ray, target.facet)) { :trapped } else { :astray }
+}
+
+// How far the ray would have to turn to touch the target's rim.
+fn degrees_wide(ray: Ray, target: Target) -> F64 {
+  (heading, toward) = (ray.light.course.heading, target.center - ray.light.course.from)
+  to_center = heading.cross(toward).atan2(heading.dot(toward)).abs()
+  (to_center - (target_radius / toward.length()).asin()).to_degrees()
+}
+
+fn is_trapped_at(ray: Ray, facet: Int) -> Bool {
+  ray.fate is :met(meeting, _, met_facet) and met_facet == facet and not meeting.can_escape()
+}

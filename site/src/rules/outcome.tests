@@ -1,0 +1,36 @@
+import ./aim { Aim }
+import ./geometry { Vector }
+import ./helpers { block }
+
+const head_on = Aim { spot: 25, tilt: 0 }
+
+fn verdict_for(aim: Aim, facet: Int, x: F64, y: F64) -> Verdict {
+  target = Target { color: :green, facet, center: Vector { x, y } }
+  verdict(Flash(block(:glass), [target], aim), target)
+}
+
+test "the tally follows the light" {
+  target = Target { color: :green, facet: 2, center: Vector { x: 2.0, y: 200.0 } }
+  flash = Flash(block(:diamond), [target], head_on)
+  expect tally(flash.beam(:green), 0) == Tally { moving: 1_000_000 }
+
+  // It crosses 260 of air, 200 of diamond, and then 83 of air.
+  arrival = 259_994 + 484_000 + 83_000
+  expect not is_lit(flash, target, arrival - 1) and is_lit(flash, target, arrival)
+  expect tally(flash.beam(:green), arrival)
+    == Tally { moving: 142_678, caught: 684_922, escaped: 172_400 }
+  expect tally(flash.beam(:green), flash.end()).moving == 0
+}
+
+test "each way to miss has its own verdict" {
+  expect verdict_for(head_on, 2, 0.0, 200.0) == :lit
+  expect verdict_for(head_on, 1, 0.0, 200.0) == :wrong_facet
+  expect verdict_for(head_on, 1, 200.0, 0.0) == :astray
+  expect verdict_for(Aim { spot: 45, tilt: -90 }, 1, 200.0, 0.0) == :trapped
+
+  // Only 5% comes back out of the top.
+  expect verdict_for(head_on, 0, 0.0, -200.0) == :faint
+
+  // Its center is 45° away, and its rim is 6.9° nearer.
+  expect verdict_for(head_on, 2, 102.0, 200.0) is :wide(degrees) and degrees.is_near(38.1, 0.01)
+}
