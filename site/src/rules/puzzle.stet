@@ -1,0 +1,25 @@
+// A stone with its targets.
+import ./aim { Aim }
+import ./flash { Flash }
+import ./outcome { lights_all }
+import ./stone { Stone }
+import ./target { Target }
+
+// Any aim that lights every target solves a puzzle. `answer` is just the one that hints lead to.
+// Players' pictures are saved under `id`, so it mustn't change.
+pub data Puzzle {
+  key id: Text,
+  name: Text,
+  lesson: Text,
+  stone: Stone,
+  targets: List<Target>,
+  first_aim: Aim,
+  answer: Aim,
+}
+
+pub fn Puzzle.flash(self, aim: Aim) -> Flash { Flash(@stone, @targets, aim) }
+
+pub fn Puzzle.is_solved_by(self, aim: Aim) -> Bool {
+  fired = @flash(aim)
+  lights_all(fired, @targets, fired.end())
+}

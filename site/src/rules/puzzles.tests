@@ -1,0 +1,69 @@
+import ./aim { Tilt }
+import ./outcome { tally }
+import ./ray { Ray }
+import ./spectrum { Color }
+import ./target { target_radius }
+
+test "every stone can be solved, and none starts solved" {
+  chosen = puzzles[each(0..9)]
+  expect chosen.is_solved_by(chosen.answer) and not chosen.is_solved_by(chosen.first_aim)
+}
+
+test "no answer has to be hit exactly" {
+  chosen = puzzles[each(0..9)]
+  nearby = [(1, 0), (-1, 0), (0, 1), (0, -1)].map(
+    ((spots, tilt)) => chosen.answer.nudged(chosen.stone, spots: spots, tilt: tilt)
+  )
+  expect nearby.any(near => chosen.is_solved_by(near))
+}
+
+test "outlines are convex and clockwise, so light that has left can't come back" {
+  edges = puzzles[each(0..9)].stone.outline.edges
+  for edge in edges {
+    expect edges.all(other => edge.normal().dot(other.from - edge.from) < 1e-9)
+  }
+}
+
+test "a stone's targets differ in color, and don't overlap" {
+  targets = puzzles[each(0..9)].targets
+  for i, later in targets {
+    for earlier in targets[..i] {
+      expect earlier.color != later.color
+      expect earlier.center.distance_to(later.center) > 2.0 * target_radius
+    }
+  }
+}
+
+test "the last stone's cups get what a tracer that works in angles says they should" {
+  fired = sovereign.flash(sovereign.answer)
+  for i, expected in [695_100, 654_900, 593_900, 431_300, 506_700, 503_900, 441_100] {
+    expect (tally(fired.beams[i], fired.end()).caught - expected).abs() < 300
+  }
+}
+
+test "every ray keeps to its material, and turns as Snell's law says" (
+  spot: u16,
+  tilt: Tilt,
+  number: u8,
+) {
+  chosen = puzzles[number % 9]
+  for beam in chosen.flash(Aim { spot, tilt }).beams {
+    for stretch in beam.rays { check_ray(stretch, beam.color, chosen.stone) }
+  }
+}
+
+fn check_ray(stretch: Ray, color: Color, gem: Stone) {
+  light = stretch.light
+  if stretch.length > 0.001 {
+    expect gem.filling_at(light.course.point_at(stretch.length / 2.0)) == :clear(light.material)
+  }
+
+  :met(meeting, normal, _) = stretch.fate else return
+  expect meeting.color == color and meeting.from == light.material
+  before = light.course.heading.cross(normal) * F64(light.material.index(color))
+  for i, next in stretch.offspring() {
+    after = next.course.heading.cross(normal) * F64(next.material.index(color))
+    expect after.is_near(before, 0.01)
+    expect (next.course.heading.dot(normal) < 0.0) == (i == 0)
+  }
+}
