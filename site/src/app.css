@@ -1,0 +1,40 @@
+main {
+  display: grid;
+  grid-template: "title" "introduction" "stage" "panel" "tray" / minmax(0, 1fr);
+  align-content: start;
+  gap: 1rem;
+  max-width: 110rem;
+  min-height: 100dvh;
+  margin-inline: auto;
+  padding: 1rem;
+  background: none;
+}
+
+header { grid-area: title; }
+hgroup { grid-area: introduction; display: grid; gap: 0.3rem; align-content: start; }
+.stage { grid-area: stage; margin-inline: -0.75rem; }
+.panel { grid-area: panel; display: grid; gap: 1rem; align-content: start; }
+
+h1 { font-size: 1.5rem; font-weight: 400; }
+h1 span { color: var(--brass); font-style: italic; }
+h2 { font: 1.9rem / 1.15 var(--font-heading); }
+
+@media (min-width: 48rem) {
+  main {
+    grid-template: "title title" "stage introduction" "stage panel" 1fr "tray tray" / minmax(0, 1fr) 19rem;
+    gap: 1rem 1.5rem;
+  }
+}
+
+@media (min-width: 72rem) {
+  main {
+    grid-template: "title stage introduction" minmax(10.5rem, auto) "tray stage panel" 1fr / 14.5rem minmax(0, 1fr) 20rem;
+    padding: 0 1.5rem;
+  }
+
+  header, hgroup { padding-top: 1.75rem; }
+  h1 { font-size: 2.7rem; line-height: 1.1; }
+  h1 span { display: block; font-size: 1.45rem; }
+  .stage { position: sticky; top: 0; display: grid; align-items: center; height: 100dvh; }
+  .panel { padding-bottom: 1rem; }
+}

@@ -1,0 +1,11 @@
+svg {
+  display: block;
+  width: min(100%, max(100dvh - 1rem, 18rem));
+  margin-inline: auto;
+  cursor: grab;
+  touch-action: none;
+  user-select: none;
+}
+
+svg :global(.gem) { cursor: move; }
+.dragging { cursor: grabbing; }

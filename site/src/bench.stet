@@ -1,0 +1,65 @@
+// The jeweler's bench, and dragging on it.
+import ./drawing/fittings { Cup, Lamp, Rail, Stripes }
+import ./drawing/gem { Gem }
+import ./drawing/guide { Guide }
+import ./game
+import ./rules/geometry { Vector }
+
+const size = 810.0
+
+// How near to the entry ring a press has to be to take hold of it, in pixels on the screen.
+const ring_reach = 22.0
+
+type Handle = entry | lamp
+data Drag { pointer: Int, handle: Handle }
+
+var drag: Drag? = none
+
+fn point_of(event: PointerEvent) -> Vector {
+  Vector { x: event.x / event.width - 0.5, y: event.y / event.height - 0.5 } * size
+}
+
+fn grab(event: PointerEvent) {
+  if event.button != 0 { return }
+  (point, stone) = (point_of(event), game.puzzle.stone)
+  is_on_ring = point.distance_to(game.aim.entry(stone)) <= ring_reach * size / event.width
+  handle: Handle = if is_on_ring or stone.outline.contains(point) { :entry } else { :lamp }
+  @drag = Drag { pointer: event.id, handle }
+  pull(event)
+}
+
+fn pull(event: PointerEvent) {
+  held = @drag else return
+  if held.pointer != event.id { return }
+  game.set_aim(match held.handle {
+    :entry => game.aim.entering_near(game.puzzle.stone, point_of(event))
+    :lamp => game.aim.shining_from(game.puzzle.stone, point_of(event))
+  })
+}
+
+fn let_go(event: PointerEvent) {
+  if @drag?.pointer == event.id { @drag = none }
+}
+
+pub view Bench() {
+  live stone = game.puzzle.stone
+
+  <svg
+    id="bench"
+    class.dragging={@drag is not none}
+    viewBox="{-size / 2.0} {-size / 2.0} {size} {size}"
+    role="img"
+    aria-label="{game.puzzle.name} on the bench"
+    on.pointerdown={grab(event)}
+    on.pointermove={pull(event)}
+    on.pointerup={let_go(event)}
+    on.pointercancel={let_go(event)}
+  >
+    <Rail/>
+    <Gem stone={@stone}/>
+    <Stripes stone={@stone} targets={game.puzzle.targets}/>
+    <Guide flash={game.flash}/>
+    for target in game.puzzle.targets { <Cup stone={@stone} target={target}/> }
+    <Lamp stone={@stone} aim={game.aim}/>
+  </svg>
+}

@@ -1,0 +1,50 @@
+// The sliders and buttons beside the bench.
+import icons { Icon }
+import ./game
+import ./rules/aim { max_tilt, spot_count }
+
+pub view Controls() {
+  live stone = game.puzzle.stone
+  live percent = (game.aim.share_along_facet() * 100.0).to_fixed(0)
+
+  <section class="controls" aria-label="Aim">
+    <Dial
+      label="Entry"
+      reading="facet {game.aim.facet(@stone) + 1}, {@percent}% along"
+      setting={game.aim.spot}
+      low={0}
+      high={spot_count(@stone) - 1}
+      on.set={game.nudge(spots: value - game.aim.spot)}
+    />
+    <Dial
+      label="Angle"
+      reading="{game.aim.degrees().to_fixed(1)}°"
+      setting={game.aim.tilt}
+      low={-max_tilt}
+      high={max_tilt}
+      on.set={game.nudge(tilt: value - game.aim.tilt)}
+    />
+  </section>
+}
+
+// A slider, with a button at each end for single steps.
+view Dial(label: Str, reading: Str, setting: Int, low: Int, high: Int, on.set: Int) {
+  <div class="dial">
+    <p>{label}<span class="reading">{reading}</span></p>
+    <button class="icon ghost" aria-label="{label} back a step" on.click={on.set(setting - 1)}>
+      <Icon name={icons.minus}/>
+    </button>
+    <input
+      type="range"
+      aria-label={label}
+      aria-valuetext={reading}
+      min={low}
+      max={high}
+      value={setting}
+      on.input={on.set(value)}
+    />
+    <button class="icon ghost" aria-label="{label} on a step" on.click={on.set(setting + 1)}>
+      <Icon name={icons.plus}/>
+    </button>
+  </div>
+}

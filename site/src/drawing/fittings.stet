@@ -1,0 +1,73 @@
+// The brass on the bench: the rail, the lamp and the targets' cups.
+import math { tau }
+import ../rules/aim { Aim }
+import ../rules/geometry { Vector, rail_radius }
+import ../rules/stone { Stone }
+import ../rules/target { Target, target_radius }
+import ./paths { placement, points }
+
+pub view Rail() {
+  <circle class="pad" r={rail_radius + 16.0}/>
+  <circle class="rail" r={rail_radius}/>
+  <Ticks count={180} length={5.0}/>
+  <Ticks count={36} length={11.0}/>
+}
+
+// The ticks are the dashes of one wide circle.
+view Ticks(count: Int, length: F64) {
+  live radius = rail_radius + length / 2.0
+
+  <circle
+    class="ticks"
+    r={@radius}
+    stroke-width={length}
+    stroke-dasharray="1 {tau * @radius / F64(count) - 1.0}"
+  />
+}
+
+pub view Lamp(stone: Stone, aim: Aim) {
+  live course = aim.course(stone)
+  live entry = aim.entry(stone)
+
+  <polyline class="head-on" points={points([@entry, @entry + aim.normal(stone) * 52.0])}/>
+  <polyline class="sight" points={points([@course.from, @entry])}/>
+  <circle class="entry" cx={@entry.x} cy={@entry.y} r="11"/>
+  <g class="lamp" transform={placement(@course.from, @course.heading)}>
+    <circle class="halo" cx="-14" r="30"/>
+    <path class="barrel" d="M 0 -13 L -13 -9 H -35 q -4 0 -4 4 v 10 q 0 4 4 4 H -13 L 0 13 Z"/>
+    <path class="grip" d="M -13 -9 v 18 M -22 -9 v 18 M -26 -9 v 18 M -30 -9 v 18"/>
+    <ellipse rx="3.5" ry="12" fill="#fff"/>
+  </g>
+}
+
+pub view Cup(stone: Stone, target: Target) {
+  live toward_facet = stone.outline.edges[target.facet].point_at(0.5) - target.center
+
+  <g
+    class="cup"
+    color={target.color.paint}
+    transform="translate({target.center.x} {target.center.y})"
+  >
+    <path
+      class="claw"
+      transform={placement(Vector {}, @toward_facet)}
+      d="M 0 -19.5 A 19.5 19.5 0 0 0 0 19.5"
+    />
+    <circle class="bowl" r={target_radius - 1.0}/>
+    <text y="5.5">{target.color.label.first_bytes(1)}</text>
+  </g>
+}
+
+// Each target's facet has a stripe in its color. Stripes on the same facet lie side by side.
+pub view Stripes(stone: Stone, targets: List<Target>) {
+  for i, target in targets {
+    edge = stone.outline.edges[target.facet]
+    lane = targets[..i].count(other => other.facet == target.facet)
+    offset = edge.normal() * (6.0 + 5.0 * F64(lane))
+    <polyline
+      class="stripe"
+      stroke={target.color.paint}
+      points={points([edge.from + offset, edge.to + offset])}
+    />
+  }
+}
