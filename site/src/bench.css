@@ -9,3 +9,6 @@ svg {
 
 svg :global(.gem) { cursor: move; }
 .dragging { cursor: grabbing; }
+
+.light, svg :global(.guide) { pointer-events: none; }
+.afterglow { opacity: 0.2; transition: opacity 0.4s; }

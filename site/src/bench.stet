@@ -1,4 +1,5 @@
 // The jeweler's bench, and dragging on it.
+import ./drawing/fan { Fan }
 import ./drawing/fittings { Cup, Lamp, Rail, Stripes }
 import ./drawing/gem { Gem }
 import ./drawing/guide { Guide }
@@ -58,8 +59,15 @@ pub view Bench() {
     <Rail/>
     <Gem stone={@stone}/>
     <Stripes stone={@stone} targets={game.puzzle.targets}/>
-    <Guide flash={game.flash}/>
-    for target in game.puzzle.targets { <Cup stone={@stone} target={target}/> }
+    if game.fired is some(fired) {
+      <g class="light" class.afterglow={game.phase == :aiming}>
+        <Fan flash={fired} time={game.time}/>
+      </g>
+    }
+    if game.phase == :aiming { <Guide flash={game.aimed}/> }
+    for target in game.puzzle.targets {
+      <Cup stone={@stone} target={target} is_lit={game.lit.has(target)}/>
+    }
     <Lamp stone={@stone} aim={game.aim}/>
   </svg>
 }

@@ -4,3 +4,6 @@
 .dial p { grid-column: 1 / -1; display: flex; justify-content: space-between; }
 .reading { color: var(--brass); font-variant-numeric: tabular-nums; }
 input { width: 100%; min-width: 0; }
+
+.fire { min-height: 2.9rem; font-size: 1.05rem; }
+.timeline { display: flex; align-items: center; gap: 0.5rem; }

@@ -3,6 +3,8 @@ import icons { Icon }
 import ./game
 import ./rules/aim { max_tilt, spot_count }
 
+const timeline_steps = 500
+
 pub view Controls() {
   live stone = game.puzzle.stone
   live percent = (game.aim.share_along_facet() * 100.0).to_fixed(0)
@@ -24,7 +26,33 @@ pub view Controls() {
       high={max_tilt}
       on.set={game.nudge(tilt: value - game.aim.tilt)}
     />
+    <button class="fire primary" on.click={game.fire()}><Icon name={icons.zap}/>"Flash"</button>
+    <Timeline/>
   </section>
+}
+
+view Timeline() {
+  live is_aiming = game.phase == :aiming
+
+  <div class="timeline">
+    "Time"
+    <input
+      type="range"
+      aria-label="Time"
+      max={timeline_steps}
+      disabled={@is_aiming}
+      value={if @is_aiming { 0 } else { game.time * timeline_steps / game.end }}
+      on.input={game.stop_at((game.end * value).ceil_div(timeline_steps))}
+    />
+    <button
+      class="icon ghost"
+      aria-label="Skip to the end"
+      disabled={@is_aiming}
+      on.click={game.stop_at(game.end)}
+    >
+      <Icon name={icons.skip_forward}/>
+    </button>
+  </div>
 }
 
 // A slider, with a button at each end for single steps.

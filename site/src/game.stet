@@ -1,18 +1,69 @@
-// The stone on the bench, and how it's aimed at.
+// The stone on the bench, how it's aimed at, and the flash that's going through it.
 import ./rules/aim { Aim }
+import ./rules/flash { Flash }
+import ./rules/outcome { is_lit }
 import ./rules/puzzles { puzzles }
 
+pub type Phase = aiming | playing | stopped
+
 pub var position = 0
+pub var phase = Phase.aiming
+
+// The latest flash, and how far it has got. It stays as an afterglow while the next is aimed.
+pub var fired: Flash? = none
+pub var time = 0
 
 // Each stone keeps its aim while another is on the bench.
 var aims = Map<Text, Aim>()
 
 pub live puzzle = puzzles[@position]
 pub live aim = @aims.get(@puzzle.id) else @puzzle.first_aim
-pub live flash = @puzzle.flash(@aim)
+pub live aimed = @puzzle.flash(@aim)
+pub live end = @fired?.end() else 0
 
-pub fn set_aim(next: Aim) { @aims[@puzzle.id] = next }
+pub live lit = @puzzle.targets.filter(target => {
+  @phase != :aiming and @fired is some(shown) and is_lit(shown, target, @time)
+})
+
+pub fn set_aim(next: Aim) {
+  if next == @aim { return }
+  @aims[@puzzle.id] = next
+  @phase = :aiming
+}
 
 pub fn nudge(spots: Int = 0, tilt: Int = 0) {
   set_aim(@aim.nudged(@puzzle.stone, spots: spots, tilt: tilt))
 }
+
+pub fn fire() {
+  @fired = @aimed
+  @time = 0
+  @phase = :playing
+}
+
+pub fn stop_at(moment: Int) {
+  if @phase == :aiming { return }
+  @phase = :stopped
+  go_to(moment)
+}
+
+fn go_to(moment: Int) { @time = min(moment, @end) }
+
+task play {
+  run while @phase == :playing
+
+  var last_frame = await Window.next_frame()
+  while @time < @end {
+    now = await Window.next_frame()
+
+    // A hidden tab gets no frames, so a long gap counts as a short one.
+    seconds = min(now - last_frame, 100.0) / 1000.0
+    last_frame = now
+    go_to(@time + (seconds * ticks_a_second(@time)).to_int_clamped())
+  }
+
+  @phase = :stopped
+}
+
+// The flash starts at a crawl and speeds up, so that nobody waits long for its last faint bounces.
+fn ticks_a_second(moment: Int) -> F64 { 240_000.0 + 0.32 * F64(moment) }

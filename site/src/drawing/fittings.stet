@@ -40,11 +40,12 @@ pub view Lamp(stone: Stone, aim: Aim) {
   </g>
 }
 
-pub view Cup(stone: Stone, target: Target) {
+pub view Cup(stone: Stone, target: Target, is_lit: Bool) {
   live toward_facet = stone.outline.edges[target.facet].point_at(0.5) - target.center
 
   <g
     class="cup"
+    class.lit={is_lit}
     color={target.color.paint}
     transform="translate({target.center.x} {target.center.y})"
   >
@@ -53,6 +54,10 @@ pub view Cup(stone: Stone, target: Target) {
       transform={placement(Vector {}, @toward_facet)}
       d="M 0 -19.5 A 19.5 19.5 0 0 0 0 19.5"
     />
+    if is_lit {
+      <circle class="ripple" r={target_radius}/>
+      <path class="glint" d="M 0 -48 Q 3 -3 48 0 Q 3 3 0 48 Q -3 3 -48 0 Q -3 -3 0 -48"/>
+    }
     <circle class="bowl" r={target_radius - 1.0}/>
     <text y="5.5">{target.color.label.first_bytes(1)}</text>
   </g>

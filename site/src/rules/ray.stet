@@ -29,6 +29,11 @@ pub data Ray { light: Light, length: F64, ticks: Int where it >= 0, fate: Fate }
 pub fn Ray.end(self) -> Int { @light.start + @ticks }
 pub fn Ray.end_point(self) -> Vector { @light.course.point_at(@length) }
 
+pub fn Ray.point_when(self, time: Int) -> Vector {
+  if time >= @end() { return @end_point() }
+  @light.course.point_at(@length * F64(time - @light.start) / F64(@ticks))
+}
+
 // Follows light until something stops it or turns it.
 pub fn follow(light: Light, color: Color, stone: Stone, targets: [Target]) -> Ray {
   claim identical(result.light, light)

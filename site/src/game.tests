@@ -1,0 +1,53 @@
+import test_tabs { css, open_tab, wait }
+import ./helpers { aim_at, flash_and_skip, lit_cups }
+
+with test_tabs
+
+test "a flash sets off in seven colors, and lights the cups only when it gets to them" {
+  tab = open_tab("/")
+  tab.set_frame_rate(10)
+  aim_at(tab, 110, -135)
+  tab.click("Flash")
+  wait(500ms)
+  expect tab.count(css(".spark")) == 7 and lit_cups(tab).is_empty()
+  wait(10s)
+  expect tab.count(css(".spark")) == 0 and lit_cups(tab) == ["R", "V"]
+
+  tab.click("Flash")
+  wait(500ms)
+  expect tab.count(css(".spark")) == 7 and lit_cups(tab).is_empty()
+}
+
+test "rays are drawn where the light goes" {
+  tab = open_tab("/")
+  aim_at(tab, 62, 0)
+
+  // It goes straight up from the base to the middle of the right side, and is reflected there.
+  upward = "polyline[points='77.5,105.0 77.5,-35.0']"
+  expect tab.count(css(".guide {upward}")) == 7
+  flash_and_skip(tab)
+  expect tab.count(css(".fan {upward}")) == 7 and tab.count(css(".guide")) == 0
+  expect tab.count(css(".fan polyline[points='77.5,-35.0 -37.6,-107.1']")) >= 7
+}
+
+test "aiming again stops a flash where it is" {
+  tab = open_tab("/")
+  aim_at(tab, 110, -135)
+  tab.click("Flash")
+  wait(300ms)
+  tab.click("Angle on a step")
+  wait(20s)
+  expect tab.count(css(".afterglow .spark")) == 7 and lit_cups(tab).is_empty()
+  expect tab.is_disabled("Time") and tab.is_disabled("Skip to the end")
+}
+
+test "time can be wound back, and stays where it's put" {
+  tab = open_tab("/")
+  aim_at(tab, 110, -135)
+  flash_and_skip(tab)
+  expect lit_cups(tab) == ["R", "V"]
+  tab.type("Time", "5")
+  wait(5s)
+  expect tab.value("Time") == "5"
+  expect tab.count(css("#bench .spark")) == 7 and lit_cups(tab).is_empty()
+}
