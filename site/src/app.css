@@ -1,6 +1,6 @@
 main {
   display: grid;
-  grid-template: "title" "introduction" "stage" "panel" "tray" / minmax(0, 1fr);
+  grid-template: "title" "introduction" "stage" "panel" "shelf" / minmax(0, 1fr);
   align-content: start;
   gap: 1rem;
   max-width: 110rem;
@@ -13,6 +13,7 @@ main {
 header { grid-area: title; }
 hgroup { grid-area: introduction; display: grid; gap: 0.3rem; align-content: start; }
 .stage { grid-area: stage; margin-inline: -0.75rem; }
+.shelf { grid-area: shelf; display: grid; gap: 1.4rem; align-content: start; }
 .panel { grid-area: panel; display: grid; gap: 1rem; align-content: start; }
 
 h1 { font-size: 1.5rem; font-weight: 400; }
@@ -21,14 +22,14 @@ h2 { font: 1.9rem / 1.15 var(--font-heading); }
 
 @media (min-width: 48rem) {
   main {
-    grid-template: "title title" "stage introduction" "stage panel" 1fr "tray tray" / minmax(0, 1fr) 19rem;
+    grid-template: "title title" "stage introduction" "stage panel" 1fr "shelf shelf" / minmax(0, 1fr) 19rem;
     gap: 1rem 1.5rem;
   }
 }
 
 @media (min-width: 72rem) {
   main {
-    grid-template: "title stage introduction" minmax(10.5rem, auto) "tray stage panel" 1fr / 14.5rem minmax(0, 1fr) 20rem;
+    grid-template: "title stage introduction" minmax(10.5rem, auto) "shelf stage panel" 1fr / 14.5rem minmax(0, 1fr) 20rem;
     padding: 0 1.5rem;
   }
 

@@ -2,6 +2,8 @@
 import ./bench { Bench }
 import ./controls { Controls }
 import ./game
+import ./ledger { Ledger }
+import ./report { Report }
 import ./rules/puzzles { puzzles }
 
 view Page() {
@@ -9,7 +11,8 @@ view Page() {
     <header><h1>"One Flash " <span>"Through a Diamond"</span></h1></header>
     <Introduction/>
     <div class="stage"><Bench/></div>
-    <div class="panel"><Controls/></div>
+    <div class="panel"><Controls/><Report/></div>
+    <div class="shelf"><Ledger/></div>
   </main>
 }
 

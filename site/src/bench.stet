@@ -3,6 +3,7 @@ import ./drawing/fan { Fan }
 import ./drawing/fittings { Cup, Lamp, Rail, Stripes }
 import ./drawing/gem { Gem }
 import ./drawing/guide { Guide }
+import ./drawing/labels { Angles, FacetNumbers }
 import ./game
 import ./rules/geometry { Vector }
 
@@ -58,10 +59,11 @@ pub view Bench() {
   >
     <Rail/>
     <Gem stone={@stone}/>
+    <FacetNumbers stone={@stone}/>
     <Stripes stone={@stone} targets={game.puzzle.targets}/>
     if game.fired is some(fired) {
       <g class="light" class.afterglow={game.phase == :aiming}>
-        <Fan flash={fired} time={game.time}/>
+        <Fan flash={fired} time={game.time} followed={game.followed}/>
       </g>
     }
     if game.phase == :aiming { <Guide flash={game.aimed}/> }
@@ -69,5 +71,8 @@ pub view Bench() {
       <Cup stone={@stone} target={target} is_lit={game.lit.has(target)}/>
     }
     <Lamp stone={@stone} aim={game.aim}/>
+    if game.fired is some(fired) and game.followed is some(color) {
+      <Angles beam={fired.beam(color)} time={game.time}/>
+    }
   </svg>
 }

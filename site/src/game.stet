@@ -3,6 +3,7 @@ import ./rules/aim { Aim }
 import ./rules/flash { Flash }
 import ./rules/outcome { is_lit }
 import ./rules/puzzles { puzzles }
+import ./rules/spectrum { Color }
 
 pub type Phase = aiming | playing | stopped
 
@@ -13,6 +14,9 @@ pub var phase = Phase.aiming
 pub var fired: Flash? = none
 pub var time = 0
 
+// A color of that flash that the player has picked out.
+pub var followed: Color? = none
+
 // Each stone keeps its aim while another is on the bench.
 var aims = Map<Text, Aim>()
 
@@ -20,6 +24,8 @@ pub live puzzle = puzzles[@position]
 pub live aim = @aims.get(@puzzle.id) else @puzzle.first_aim
 pub live aimed = @puzzle.flash(@aim)
 pub live end = @fired?.end() else 0
+
+pub live has_ended = @fired is not none and @time >= @end
 
 pub live lit = @puzzle.targets.filter(target => {
   @phase != :aiming and @fired is some(shown) and is_lit(shown, target, @time)
@@ -29,6 +35,7 @@ pub fn set_aim(next: Aim) {
   if next == @aim { return }
   @aims[@puzzle.id] = next
   @phase = :aiming
+  @followed = none
 }
 
 pub fn nudge(spots: Int = 0, tilt: Int = 0) {
@@ -39,6 +46,10 @@ pub fn fire() {
   @fired = @aimed
   @time = 0
   @phase = :playing
+}
+
+pub fn toggle_followed(color: Color) {
+  @followed = if @followed == color { none } else { color }
 }
 
 pub fn stop_at(moment: Int) {

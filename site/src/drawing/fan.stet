@@ -3,16 +3,17 @@
 import ../rules/flash { Flash }
 import ../rules/geometry { Vector }
 import ../rules/ray { Ray }
-import ../rules/spectrum { full_brightness }
+import ../rules/spectrum { Color, full_brightness }
 import ./paths { points }
 
-pub view Fan(flash: Flash, time: Int) {
+pub view Fan(flash: Flash, time: Int, followed: Color? = none) {
   <g class="fan" stroke-linecap="round">
     for beam in flash.beams {
       <g
         class="beam {beam.color.name}"
         fill={beam.color.paint}
         stroke={beam.color.paint}
+        opacity={if followed is none or followed == beam.color { 1.0 } else { 0.1 }}
         style.mix-blend-mode="screen"
       >
         for i, ray in beam.rays key i {

@@ -1,0 +1,8 @@
+text { dominant-baseline: central; pointer-events: none; text-anchor: middle; font-size: 15px; }
+
+.facet-number { fill: #dbe6ff; opacity: 0.6; }
+.angle { fill: #fff; stroke: #060710; stroke-width: 5; stroke-linejoin: round; paint-order: stroke; }
+
+@media (max-width: 32rem) {
+  text { font-size: 21px; }
+}

@@ -1,0 +1,48 @@
+// What the latest flash did for each target.
+import ./game
+import ./rules/outcome { tally, verdict }
+import ./rules/spectrum { full_brightness }
+import ./rules/target { Target, needed_brightness }
+
+pub view Report() {
+  <section aria-label="Cups">
+    <p class="eyebrow" role="status">{headline()}</p>
+    <ul>
+      for target in game.puzzle.targets {
+        <li class="verdict">
+          <i style.background-color={target.color.paint}></i>
+          <b>{target.color.label}</b>
+          <span>{news_of(target)}</span>
+        </li>
+      }
+    </ul>
+  </section>
+}
+
+fn headline() -> Text {
+  if game.phase == :aiming and game.has_ended { return "Your last flash" }
+  "{game.lit.size} of {game.puzzle.targets.size} cups lit"
+}
+
+fn news_of(target: Target) -> Text {
+  waiting = "must leave by facet {target.facet + 1}"
+  fired = game.fired else return waiting
+  if game.phase == :aiming and not game.has_ended { return waiting }
+
+  caught = tally(fired.beam(target.color), game.time).caught
+  if caught < needed_brightness and not game.has_ended { return waiting }
+  match verdict(fired, target) {
+    :lit => "lit, with {percent(caught)} of its light"
+    :wide(degrees) => "right facet, but {max(degrees, 0.1).to_fixed(1)}° wide"
+    :faint => "too faint: {percent(caught)}, and needs {percent(needed_brightness)}"
+    :wrong_facet => "came from the wrong facet"
+    :trapped => "too shallow to escape facet {target.facet + 1}"
+    :astray => "little or none left by facet {target.facet + 1}"
+  }
+}
+
+// This rounds down, so that light that's just too faint doesn't read as enough.
+fn percent(brightness: Int) -> Text {
+  whole = brightness * 100 / full_brightness
+  if whole == 0 { "<1%" } else { "{whole}%" }
+}

@@ -1,0 +1,45 @@
+// The figures here were worked out from the textbook's formulas for a prism.
+import test_tabs { css, open_tab, role }
+import ./helpers { aim_at, flash_and_skip }
+
+with test_tabs
+
+test "the report says what each cup got, and by how much a color missed" {
+  tab = open_tab("/")
+  news = css(".verdict span")
+  expect tab.texts(news) == ["must leave by facet 1", "must leave by facet 1"]
+  flash_and_skip(tab)
+  expect tab.texts(news) == ["lit, with 89% of its light", "right facet, but 5.1° wide"]
+  expect tab.is_visible("1 of 2 cups lit")
+
+  aim_at(tab, 124, -40)
+  expect tab.is_visible("Your last flash") and tab.is_visible("right facet, but 5.1° wide")
+  flash_and_skip(tab)
+  expect tab.texts(news) == ["too shallow to escape facet 1", "too shallow to escape facet 1"]
+}
+
+test "the report doesn't give away a flash that's still going" {
+  tab = open_tab("/")
+  tab.click("Flash")
+  expect tab.texts(css(".verdict span")) == ["must leave by facet 1", "must leave by facet 1"]
+  expect tab.is_visible("0 of 2 cups lit")
+}
+
+test "following a color shows its angles, and where its light went" {
+  tab = open_tab("/")
+  flash_and_skip(tab)
+  tab.click("Follow red")
+  expect tab.texts(css(".angle")) == ["29° splits"]
+  expect tab.has_text(css(".account"), "Red: 0% moving, 89.1% caught, 10.")
+  expect (tab.attribute(css(".gauge.red .caught"), "style") else "").contains("89.1%")
+  expect tab.count(css(".beam[opacity='1']")) == 1
+    and tab.attribute(css(".beam.red"), "opacity") == "1"
+
+  aim_at(tab, 124, -40)
+  expect tab.count(css(".angle")) == 0
+  flash_and_skip(tab)
+  tab.click("Follow violet")
+  expect tab.texts(css(".angle"))[0] == "46° trapped"
+  tab.click("Follow violet")
+  expect tab.count(css(".beam[opacity='1']")) == 7
+}
