@@ -5,6 +5,7 @@ import ./game
 import ./ledger { Ledger }
 import ./report { Report }
 import ./rules/puzzles { puzzles }
+import ./tray { Tray }
 
 view Page() {
   <main class="dark">
@@ -12,7 +13,7 @@ view Page() {
     <Introduction/>
     <div class="stage"><Bench/></div>
     <div class="panel"><Controls/><Report/></div>
-    <div class="shelf"><Ledger/></div>
+    <div class="shelf"><Tray/><Ledger/></div>
   </main>
 }
 

@@ -1,4 +1,5 @@
 // The stone on the bench, how it's aimed at, and the flash that's going through it.
+import ./collection
 import ./rules/aim { Aim }
 import ./rules/flash { Flash }
 import ./rules/outcome { is_lit }
@@ -7,7 +8,7 @@ import ./rules/spectrum { Color }
 
 pub type Phase = aiming | playing | stopped
 
-pub var position = 0
+pub var position = collection.first_unsolved(0) else 0
 pub var phase = Phase.aiming
 
 // The latest flash, and how far it has got. It stays as an afterglow while the next is aimed.
@@ -30,6 +31,16 @@ pub live has_ended = @fired is not none and @time >= @end
 pub live lit = @puzzle.targets.filter(target => {
   @phase != :aiming and @fired is some(shown) and is_lit(shown, target, @time)
 })
+
+pub live is_all_lit = @lit.size == @puzzle.targets.size
+
+pub fn choose(next: Int) {
+  if next == @position { return }
+  @position = next
+  @phase = :aiming
+  @fired = none
+  @followed = none
+}
 
 pub fn set_aim(next: Aim) {
   if next == @aim { return }
@@ -58,7 +69,11 @@ pub fn stop_at(moment: Int) {
   go_to(moment)
 }
 
-fn go_to(moment: Int) { @time = min(moment, @end) }
+fn go_to(moment: Int) {
+  was_all_lit = @is_all_lit
+  @time = min(moment, @end)
+  if @is_all_lit and not was_all_lit { collection.keep(@puzzle, @aim) }
+}
 
 task play {
   run while @phase == :playing

@@ -56,7 +56,7 @@ pub view Cup(stone: Stone, target: Target, is_lit: Bool) {
     />
     if is_lit {
       <circle class="ripple" r={target_radius}/>
-      <path class="glint" d="M 0 -48 Q 3 -3 48 0 Q 3 3 0 48 Q -3 3 -48 0 Q -3 -3 0 -48"/>
+      <path class="glint" d="M 0 -46 L 3 -3 L 46 0 L 3 3 L 0 46 L -3 3 L -46 0 L -3 -3 Z"/>
     }
     <circle class="bowl" r={target_radius - 1.0}/>
     <text y="5.5">{target.color.label.first_bytes(1)}</text>

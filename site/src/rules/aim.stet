@@ -1,4 +1,5 @@
 // Where a flash enters a stone, and at what angle. Both go in steps, so an aim can be repeated.
+import json { Json }
 import ./geometry { Course, Vector }
 import ./stone { Stone }
 
@@ -10,6 +11,7 @@ pub type Tilt = Int where -max_tilt <= it <= max_tilt
 
 // Spots are counted clockwise round the outline, and carry on round it past the last.
 pub data Aim { spot: Int, tilt: Tilt }
+pub Aim is Json
 
 pub fn spot_count(stone: Stone) -> Int { stone.outline.edges.size * spots_per_facet }
 

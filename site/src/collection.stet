@@ -1,0 +1,29 @@
+// The solved stones, which are kept in the browser. Only the aim is saved, since the whole picture
+// follows from it.
+import json { Json }
+import storage
+import ./rules/aim { Aim }
+import ./rules/puzzle { Puzzle }
+import ./rules/puzzles { puzzles }
+
+data Collection { aims: Map<Text, Aim> = Map() }
+Collection is Json
+
+live saved = storage.slot("one-flash", Collection {})
+
+// Each saved aim is traced again, so that one that doesn't solve its stone earns no picture.
+pub live solved =
+  puzzles.filter(it => @saved.value.aims.get(it.id) is some(kept) and it.is_solved_by(kept))
+
+pub fn winning_aim(chosen: Puzzle) -> Aim? {
+  if @solved.has(chosen) { @saved.value.aims.get(chosen.id) } else { none }
+}
+
+pub fn keep(chosen: Puzzle, winner: Aim) { @saved.change(it => it.aims[chosen.id] = winner) }
+
+// Looks from `start` to the last stone, and then from the first.
+pub fn first_unsolved(start: Int) -> Int? {
+  List
+    .filled_by(puzzles.size, i => (start + i) % puzzles.size)
+    .first_where(i => not @solved.has(puzzles[i]))
+}

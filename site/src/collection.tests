@@ -1,0 +1,57 @@
+import test_tabs { css, open_tab, wait }
+import ./helpers { aim_at, flash_and_skip, lit_cups, readings }
+
+with test_tabs
+
+test "a solved stone leaves a picture of the player's own flash, which outlasts a reload" {
+  tab = open_tab("/")
+  aim_at(tab, 112, -134)
+  flash_and_skip(tab)
+  rays = tab.count(css("#bench .fan polyline"))
+  tab.reload()
+  expect tab.is_visible("1 of 9 stones solved") and tab.texts(css("h2")) == ["The Shard"]
+  expect tab.count(css(".picture")) == 1 and tab.count(css("#picture-1 polyline")) == rays
+  expect tab.count(css("#picture-1 polyline[points$=' -116.3,35.0']")) == 7
+}
+
+test "lighting only some of the cups solves nothing" {
+  tab = open_tab("/")
+  flash_and_skip(tab)
+  expect lit_cups(tab) == ["R"] and tab.is_visible("0 of 9 stones solved")
+}
+
+test "changing stones in mid-flash solves neither, and keeps the aim" {
+  tab = open_tab("/")
+  aim_at(tab, 110, -135)
+  tab.click("Flash")
+  wait(200ms)
+  tab.click("The Peppered Pear")
+  wait(20s)
+  expect tab.is_visible("0 of 9 stones solved") and tab.count(css(".fan")) == 0
+  expect tab.texts(css(".cup")) == ["O", "B", "V"] and tab.count(css("#bench .part")) == 3
+  tab.click("The Prism")
+  expect readings(tab) == ["facet 3, 21% along", "-67.5°"]
+}
+
+test "two tabs that solve stones at the same time keep both" {
+  (first, second) = (open_tab("/"), open_tab("/"))
+  second.click("The Kite")
+  aim_at(first, 110, -135)
+  aim_at(second, 10, -35)
+  for tab in [first, second] {
+    tab.set_frame_rate(10)
+    tab.click("Flash")
+  }
+
+  wait(5s)
+  expect first.is_visible("2 of 9 stones solved") and second.is_visible("2 of 9 stones solved")
+}
+
+test "a saved aim that's wrong or unreadable earns no picture" {
+  tab = open_tab("/")
+  tab.store(:local, "one-flash", `{"aims":{"prism":{"spot":110,"tilt":-135}}}`)
+  expect tab.is_visible("1 of 9 stones solved")
+  tab.store(:local, "one-flash", each(`{"aims":{"prism":{"spot":-9999,"tilt":0}}}`, "nonsense"))
+  tab.reload()
+  expect tab.is_visible("0 of 9 stones solved")
+}
