@@ -5,6 +5,7 @@ import ./game
 import ./ledger { Ledger }
 import ./report { Report }
 import ./rules/puzzles { puzzles }
+import ./showcase { Showcase }
 import ./tray { Tray }
 
 view Page() {
@@ -12,7 +13,7 @@ view Page() {
     <header><h1>"One Flash " <span>"Through a Diamond"</span></h1></header>
     <Introduction/>
     <div class="stage"><Bench/></div>
-    <div class="panel"><Controls/><Report/></div>
+    <div class="panel"><Controls/><Report/><Showcase/></div>
     <div class="shelf"><Tray/><Ledger/></div>
   </main>
 }

@@ -48,7 +48,7 @@ view Timeline() {
       class="icon ghost"
       aria-label="Skip to the end"
       disabled={@is_aiming}
-      on.click={game.stop_at(game.end)}
+      on.click={game.finish()}
     >
       <Icon name={icons.skip_forward}/>
     </button>

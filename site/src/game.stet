@@ -18,6 +18,10 @@ pub var time = 0
 // A color of that flash that the player has picked out.
 pub var followed: Color? = none
 
+// When a stone is first solved, its picture opens as soon as the flash has played out.
+pub var is_showing_picture = false
+var has_new_picture = false
+
 // Each stone keeps its aim while another is on the bench.
 var aims = Map<Text, Aim>()
 
@@ -40,6 +44,12 @@ pub fn choose(next: Int) {
   @phase = :aiming
   @fired = none
   @followed = none
+  show_picture(false)
+}
+
+pub fn show_picture(is_shown: Bool) {
+  @is_showing_picture = is_shown
+  @has_new_picture = false
 }
 
 pub fn set_aim(next: Aim) {
@@ -69,10 +79,18 @@ pub fn stop_at(moment: Int) {
   go_to(moment)
 }
 
+pub fn finish() {
+  stop_at(@end)
+  if @is_all_lit and @has_new_picture { show_picture(true) }
+}
+
 fn go_to(moment: Int) {
   was_all_lit = @is_all_lit
   @time = min(moment, @end)
-  if @is_all_lit and not was_all_lit { collection.keep(@puzzle, @aim) }
+  if @is_all_lit and not was_all_lit {
+    if not collection.solved.has(@puzzle) { @has_new_picture = true }
+    collection.keep(@puzzle, @aim)
+  }
 }
 
 task play {
@@ -88,7 +106,7 @@ task play {
     go_to(@time + (seconds * ticks_a_second(@time)).to_int_clamped())
   }
 
-  @phase = :stopped
+  finish()
 }
 
 // The flash starts at a crawl and speeds up, so that nobody waits long for its last faint bounces.

@@ -13,6 +13,7 @@ test "a flash sets off in seven colors, and lights the cups only when it gets to
   wait(10s)
   expect tab.count(css(".spark")) == 0 and lit_cups(tab) == ["R", "V"]
 
+  tab.click("Close")
   tab.click("Flash")
   wait(500ms)
   expect tab.count(css(".spark")) == 7 and lit_cups(tab).is_empty()
@@ -46,6 +47,7 @@ test "time can be wound back, and stays where it's put" {
   aim_at(tab, 110, -135)
   flash_and_skip(tab)
   expect lit_cups(tab) == ["R", "V"]
+  tab.click("Close")
   tab.type("Time", "5")
   wait(5s)
   expect tab.value("Time") == "5"

@@ -1,0 +1,15 @@
+.showcase {
+  width: clamp(21rem, 100dvh - 12rem, 46rem);
+  max-width: calc(100vw - 1rem);
+  max-height: calc(100dvh - 1rem);
+  gap: 0.4rem;
+  padding: 0.75rem 0.75rem 1.25rem;
+  border: 1px solid #54442a;
+  background: #04050b;
+  text-align: center;
+}
+
+.showcase :global(.picture) { display: block; width: 100%; }
+.showcase .row { justify-content: center; margin-top: 0.6rem; }
+h2 { margin: 0; color: var(--brass); font: italic 1.6rem var(--font-heading); }
+p { margin: 0; color: var(--muted-foreground); }

@@ -1,0 +1,46 @@
+// A solved stone's picture at full size, to look at or to save.
+import browser
+import icons { Icon }
+import widgets/dialog
+import ./collection
+import ./drawing/picture { Picture }
+import ./game
+
+pub view Showcase() {
+  winner = collection.winning_aim(game.puzzle) else return
+
+  <div class="row">
+    <button on.click={game.show_picture(true)}><Icon name={icons.image}/>"See its picture"</button>
+    if not game.is_showing_picture { <NextStone/> }
+  </div>
+  if game.is_showing_picture {
+    <dialog.Dialog class="showcase" aria-label="Your picture" on.close={game.show_picture(false)}>
+      <Picture number={0} puzzle={game.puzzle} aim={winner}/>
+      <h2>"{game.puzzle.name}, solved"</h2>
+      <p>
+        "One flash, in by facet {winner.facet(game.puzzle.stone) + 1} at {winner.degrees().to_fixed(1)}°."
+        if collection.first_unsolved(0) is none { " Your collection is complete." }
+      </p>
+      <div class="row">
+        <button class="ghost" on.click={game.show_picture(false)}>"Close"</button>
+        <button on.click={download()}><Icon name={icons.download}/>"Save"</button>
+        <NextStone autofocus/>
+      </div>
+    </dialog.Dialog>
+  }
+}
+
+view NextStone(...button) {
+  next = collection.first_unsolved(game.position) else return
+
+  <button class="primary" on.click={game.choose(next)} ...>
+    "Next stone"<Icon name={icons.arrow_right}/>
+  </button>
+}
+
+fn download() {
+  drawing = document.get_element_by_id("picture-0") else panic("the picture isn't showing")
+  Files.download(
+    File([XMLSerializer().serialize_to_string(drawing)], "one-flash-{game.puzzle.id}.svg")
+  )
+}

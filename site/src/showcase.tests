@@ -1,0 +1,55 @@
+import test_tabs { css, open_tab }
+import ./helpers { aim_at, flash_and_skip }
+import ./rules/puzzles { puzzles }
+
+with test_tabs
+
+test "the whole game can be played through" {
+  set_time_limit(120s)
+  tab = open_tab("/")
+  for i, puzzle in puzzles {
+    if i > 0 { tab.click("Next stone") }
+    aim_at(tab, puzzle.answer.spot, puzzle.answer.tilt)
+    flash_and_skip(tab)
+    expect tab.is_visible("{puzzle.name}, solved")
+    expect tab.has_text(css("dialog"), "Your collection is complete.") == (i == 8)
+  }
+
+  tab.click("Close")
+  expect tab.is_visible("9 of 9 stones solved") and not tab.is_visible("Next stone")
+}
+
+test "a picture opens by itself only once, survives a miss, and follows the latest success" {
+  tab = open_tab("/")
+  aim_at(tab, 110, -135)
+  flash_and_skip(tab)
+  expect tab.texts(css("dialog p")) == ["One flash, in by facet 3 at -67.5°."]
+  tab.press("escape")
+  for tilt in [-134, 0] {
+    aim_at(tab, 110, tilt)
+    flash_and_skip(tab)
+    expect tab.count(css("dialog")) == 0
+  }
+
+  tab.click("See its picture")
+  expect tab.texts(css("dialog p")) == ["One flash, in by facet 3 at -67.0°."]
+}
+
+test "a picture is saved as an SVG file with all seven colors" {
+  tab = open_tab("/")
+  aim_at(tab, 110, -135)
+  flash_and_skip(tab)
+  tab.click("Save")
+  [file] = tab.downloads() else panic("there should be one file")
+  expect file.name == "one-flash-prism.svg"
+  expect file.text().starts_with(`<svg xmlns="http://www.w3.org/2000/svg"`)
+  expect file.text().split_text("mix-blend-mode").list().size == 8
+}
+
+test "a stone is still solved when the browser has no room to save it" {
+  tab = open_tab("/")
+  tab.set_storage_full(true)
+  aim_at(tab, 110, -135)
+  flash_and_skip(tab)
+  expect tab.is_visible("The Prism, solved")
+}
