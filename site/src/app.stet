@@ -2,6 +2,7 @@
 import ./bench { Bench }
 import ./controls { Controls }
 import ./game
+import ./hints { Hints }
 import ./ledger { Ledger }
 import ./report { Report }
 import ./rules/puzzles { puzzles }
@@ -13,7 +14,7 @@ view Page() {
     <header><h1>"One Flash " <span>"Through a Diamond"</span></h1></header>
     <Introduction/>
     <div class="stage"><Bench/></div>
-    <div class="panel"><Controls/><Report/><Showcase/></div>
+    <div class="panel"><Controls/><Report/><Hints/><Showcase/></div>
     <div class="shelf"><Tray/><Ledger/></div>
   </main>
 }

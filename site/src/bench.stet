@@ -3,8 +3,10 @@ import ./drawing/fan { Fan }
 import ./drawing/fittings { Cup, Lamp, Rail, Stripes }
 import ./drawing/gem { Gem }
 import ./drawing/guide { Guide }
+import ./drawing/hint_marks { HintMarks }
 import ./drawing/labels { Angles, FacetNumbers }
 import ./game
+import ./hints
 import ./rules/geometry { Vector }
 
 const size = 810.0
@@ -70,6 +72,7 @@ pub view Bench() {
     for target in game.puzzle.targets {
       <Cup stone={@stone} target={target} is_lit={game.lit.has(target)}/>
     }
+    if hints.latest is some(hint) { <HintMarks puzzle={game.puzzle} hint={hint}/> }
     <Lamp stone={@stone} aim={game.aim}/>
     if game.fired is some(fired) and game.followed is some(color) {
       <Angles beam={fired.beam(color)} time={game.time}/>

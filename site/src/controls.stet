@@ -2,17 +2,17 @@
 import icons { Icon }
 import ./game
 import ./rules/aim { max_tilt, spot_count }
+import ./words { angle_words, entry_words }
 
 const timeline_steps = 500
 
 pub view Controls() {
   live stone = game.puzzle.stone
-  live percent = (game.aim.share_along_facet() * 100.0).to_fixed(0)
 
   <section class="controls" aria-label="Aim">
     <Dial
       label="Entry"
-      reading="facet {game.aim.facet(@stone) + 1}, {@percent}% along"
+      reading={entry_words(game.aim, @stone)}
       setting={game.aim.spot}
       low={0}
       high={spot_count(@stone) - 1}
@@ -20,7 +20,7 @@ pub view Controls() {
     />
     <Dial
       label="Angle"
-      reading="{game.aim.degrees().to_fixed(1)}°"
+      reading={angle_words(game.aim)}
       setting={game.aim.tilt}
       low={-max_tilt}
       high={max_tilt}

@@ -5,6 +5,7 @@ import widgets/dialog
 import ./collection
 import ./drawing/picture { Picture }
 import ./game
+import ./words { angle_words }
 
 pub view Showcase() {
   winner = collection.winning_aim(game.puzzle) else return
@@ -18,7 +19,7 @@ pub view Showcase() {
       <Picture number={0} puzzle={game.puzzle} aim={winner}/>
       <h2>"{game.puzzle.name}, solved"</h2>
       <p>
-        "One flash, in by facet {winner.facet(game.puzzle.stone) + 1} at {winner.degrees().to_fixed(1)}°."
+        "One flash, in by facet {winner.facet(game.puzzle.stone) + 1} at {angle_words(winner)}."
         if collection.first_unsolved(0) is none { " Your collection is complete." }
       </p>
       <div class="row">

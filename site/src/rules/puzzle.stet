@@ -17,6 +17,9 @@ pub data Puzzle {
   answer: Aim,
 }
 
+// How much of the answer has been given away.
+pub type Hint = facet | spot | angle
+
 pub fn Puzzle.flash(self, aim: Aim) -> Flash { Flash(@stone, @targets, aim) }
 
 pub fn Puzzle.is_solved_by(self, aim: Aim) -> Bool {
