@@ -10,7 +10,7 @@ main {
   background: none;
 }
 
-header { grid-area: title; }
+header { grid-area: title; display: grid; gap: 0.4rem; align-content: start; }
 hgroup { grid-area: introduction; display: grid; gap: 0.3rem; align-content: start; }
 .stage { grid-area: stage; margin-inline: -0.75rem; }
 .shelf { grid-area: shelf; display: grid; gap: 1.4rem; align-content: start; }

@@ -2,7 +2,9 @@
 import ./bench { Bench }
 import ./controls { Controls }
 import ./game
+import ./help { Help }
 import ./hints { Hints }
+import ./keys
 import ./ledger { Ledger }
 import ./report { Report }
 import ./rules/puzzles { puzzles }
@@ -10,12 +12,15 @@ import ./showcase { Showcase }
 import ./tray { Tray }
 
 view Page() {
-  <main class="dark">
-    <header><h1>"One Flash " <span>"Through a Diamond"</span></h1></header>
+  <main class="dark" on.keydown={keys.press(event)}>
+    <header>
+      <h1>"One Flash " <span>"Through a Diamond"</span></h1>
+      <p class="muted">"Send each color out by its striped facet, and into its cup."</p>
+    </header>
     <Introduction/>
     <div class="stage"><Bench/></div>
     <div class="panel"><Controls/><Report/><Hints/><Showcase/></div>
-    <div class="shelf"><Tray/><Ledger/></div>
+    <div class="shelf"><Tray/><Ledger/><div class="row"><Help/></div></div>
   </main>
 }
 

@@ -26,3 +26,15 @@ test "the bench shows the stone, its cups and their facets" {
   expect tab.attribute(css(".cup", text: "R"), "transform") == "translate(304 23)"
   expect tab.attribute(css(".stripe[stroke='#ff3b47']"), "points") == "5.2,-177.9 160.2,102.1"
 }
+
+test "the keys aim and fire, but not behind the help" {
+  tab = open_tab("/")
+  for key in ["d", "d", "a", "s", "s", "w"] { tab.press(key) }
+  expect readings(tab) == ["facet 3, 51% along", "-48.5°"]
+  tab.click("How to play")
+  tab.press("f")
+  expect tab.count(css(".fan")) == 0 and tab.count(css(".coaching")) == 1
+  tab.click("Back to the bench")
+  tab.press("f")
+  expect tab.count(css(".fan")) == 1 and tab.count(css(".coaching")) == 0
+}

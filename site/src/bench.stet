@@ -1,10 +1,11 @@
 // The jeweler's bench, and dragging on it.
+import ./collection
 import ./drawing/fan { Fan }
 import ./drawing/fittings { Cup, Lamp, Rail, Stripes }
 import ./drawing/gem { Gem }
 import ./drawing/guide { Guide }
 import ./drawing/hint_marks { HintMarks }
-import ./drawing/labels { Angles, FacetNumbers }
+import ./drawing/labels { Angles, Coaching, FacetNumbers }
 import ./game
 import ./hints
 import ./rules/geometry { Vector }
@@ -60,6 +61,7 @@ pub view Bench() {
     on.pointercancel={let_go(event)}
   >
     <Rail/>
+    if game.fired is none and collection.solved.is_empty() { <Coaching/> }
     <Gem stone={@stone}/>
     <FacetNumbers stone={@stone}/>
     <Stripes stone={@stone} targets={game.puzzle.targets}/>

@@ -1,7 +1,15 @@
-// Writing on the bench: the facets' numbers, and the angles along one color's path.
+// Writing on the bench: first instructions, the facets' numbers, and the angles along one color's
+// path.
 import ../rules/flash { Beam }
 import ../rules/stone { Stone }
 import ../rules/target { needed_brightness }
+
+pub view Coaching() {
+  <g class="coaching">
+    <text y="226">"Drag the white ring and the lamp,"</text>
+    <text y="258">"then press Flash."</text>
+  </g>
+}
 
 pub view FacetNumbers(stone: Stone) {
   for i, edge in stone.outline.edges key i {
