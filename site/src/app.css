@@ -14,6 +14,7 @@ header { grid-area: title; display: grid; gap: 0.4rem; align-content: start; }
 hgroup { grid-area: introduction; display: grid; gap: 0.3rem; align-content: start; }
 .stage { grid-area: stage; margin-inline: -0.75rem; }
 .shelf { grid-area: shelf; display: grid; gap: 1.4rem; align-content: start; }
+.shelf .row { --gap: 0; }
 .panel { grid-area: panel; display: grid; gap: 1rem; align-content: start; }
 
 h1 { font-size: 1.5rem; font-weight: 400; }

@@ -9,6 +9,7 @@ import ./ledger { Ledger }
 import ./report { Report }
 import ./rules/puzzles { puzzles }
 import ./showcase { Showcase }
+import ./sound { SoundSwitch }
 import ./tray { Tray }
 
 view Page() {
@@ -20,7 +21,7 @@ view Page() {
     <Introduction/>
     <div class="stage"><Bench/></div>
     <div class="panel"><Controls/><Report/><Hints/><Showcase/></div>
-    <div class="shelf"><Tray/><Ledger/><div class="row"><Help/></div></div>
+    <div class="shelf"><Tray/><Ledger/><div class="row"><Help/><SoundSwitch/></div></div>
   </main>
 }
 

@@ -38,3 +38,10 @@ test "the keys aim and fire, but not behind the help" {
   tab.press("f")
   expect tab.count(css(".fan")) == 1 and tab.count(css(".coaching")) == 0
 }
+
+test "sound stays off after a reload" {
+  tab = open_tab("/")
+  tab.click("Sound on")
+  tab.reload()
+  expect tab.is_visible("Sound off")
+}

@@ -5,6 +5,7 @@ import ./rules/flash { Flash }
 import ./rules/outcome { is_lit }
 import ./rules/puzzles { puzzles }
 import ./rules/spectrum { Color }
+import ./sound
 
 pub type Phase = aiming | playing | stopped
 
@@ -64,6 +65,7 @@ pub fn nudge(spots: Int = 0, tilt: Int = 0) {
 }
 
 pub fn fire() {
+  sound.prepare()
   @fired = @aimed
   @time = 0
   @phase = :playing
@@ -85,9 +87,11 @@ pub fn finish() {
 }
 
 fn go_to(moment: Int) {
-  was_all_lit = @is_all_lit
+  lit_before = @lit
   @time = min(moment, @end)
-  if @is_all_lit and not was_all_lit {
+  newly_lit = @lit.filter(target => not lit_before.has(target))
+  for target in newly_lit { sound.ring(target.color) }
+  if @is_all_lit and not newly_lit.is_empty() {
     if not collection.solved.has(@puzzle) { @has_new_picture = true }
     collection.keep(@puzzle, @aim)
   }
