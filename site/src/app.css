@@ -17,7 +17,8 @@ hgroup { grid-area: introduction; display: grid; gap: 0.3rem; align-content: sta
 .shelf .row { --gap: 0; }
 .panel { grid-area: panel; display: grid; gap: 1rem; align-content: start; }
 
-h1 { font-size: 1.5rem; font-weight: 400; }
+header p { margin: 0 0 0.4rem; }
+h1 { margin: 0; font-size: 1.5rem; font-weight: 400; }
 h1 span { color: var(--brass); font-style: italic; }
 h2 { font: 1.9rem / 1.15 var(--font-heading); }
 
@@ -26,6 +27,8 @@ h2 { font: 1.9rem / 1.15 var(--font-heading); }
     grid-template: "title title" "stage introduction" "stage panel" 1fr "shelf shelf" / minmax(0, 1fr) 19rem;
     gap: 1rem 1.5rem;
   }
+
+  .shelf { --tray-columns: 9; }
 }
 
 @media (min-width: 72rem) {
@@ -38,5 +41,6 @@ h2 { font: 1.9rem / 1.15 var(--font-heading); }
   h1 { font-size: 2.7rem; line-height: 1.1; }
   h1 span { display: block; font-size: 1.45rem; }
   .stage { position: sticky; top: 0; display: grid; align-items: center; height: 100dvh; }
-  .panel { padding-bottom: 1rem; }
+  .panel, .shelf { padding-bottom: 1rem; }
+  .shelf { --tray-columns: 3; }
 }

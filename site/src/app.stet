@@ -26,7 +26,7 @@ view Page() {
 }
 
 view Introduction() {
-  <hgroup>
+  <hgroup id="introduction">
     <p class="eyebrow">
       "Stone {game.position + 1} of {puzzles.size} · {game.puzzle.stone.material.label}"
     </p>

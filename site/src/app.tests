@@ -45,3 +45,23 @@ test "sound stays off after a reload" {
   tab.reload()
   expect tab.is_visible("Sound off")
 }
+
+test "the page fits any screen, with Flash in sight" {
+  (width, height) = each((390, 800), (820, 1100), (1280, 720))
+  tab = open_tab("/")
+  tab.resize(width, height)
+  button = tab.bounding_box("Flash")
+  expect not tab.overflows_horizontally(css("html")) and button.y + button.height < F64(height)
+}
+
+test "random play breaks nothing" {
+  set_time_limit(120s)
+  open_tab("/").run_random_steps(80)
+}
+
+test "choosing a stone on a phone brings the bench into sight" {
+  tab = open_tab("/")
+  tab.resize(390, 800)
+  tab.click("The Sovereign")
+  expect tab.bounding_box(css("#bench")).y > 0.0
+}

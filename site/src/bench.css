@@ -11,4 +11,4 @@ svg :global(.gem) { cursor: move; }
 .dragging { cursor: grabbing; }
 
 .light, svg :global(.guide) { pointer-events: none; }
-.afterglow { opacity: 0.2; transition: opacity 0.4s; }
+.afterglow { opacity: 0.16; transition: opacity 0.4s; }

@@ -46,6 +46,9 @@ pub fn choose(next: Int) {
   @fired = none
   @followed = none
   show_picture(false)
+
+  // On a phone, the tray is a long way below the bench.
+  Window.scroll_to("introduction")
 }
 
 pub fn show_picture(is_shown: Bool) {

@@ -12,6 +12,7 @@ pub view Help() {
   if @is_open {
     <dialog.Dialog aria-labelledby="help-title" on.close={@is_open = false}>
       <h2 id="help-title" tabindex="-1" autofocus>"Light every cup with one flash"</h2>
+      <p>"White light is seven colors, and a stone bends each one differently."</p>
       <p>
         <b>"Aim. "</b>
         "Drag on the stone to choose where the flash enters, and outside it to swing the lamp. "

@@ -1,4 +1,4 @@
-section { display: grid; gap: 0.5rem; align-content: start; }
+section { display: grid; max-width: 26rem; gap: 0.5rem; align-content: start; }
 
 .gauges { display: grid; grid-template-columns: repeat(7, 1fr); gap: 0.15rem; }
 .gauge { display: grid; grid-template-columns: 1fr; gap: 0.2rem; padding: 0.25rem; border-radius: 0.4rem; font-size: 0.75rem; text-align: center; }

@@ -43,3 +43,16 @@ test "following a color shows its angles, and where its light went" {
   tab.click("Follow violet")
   expect tab.count(css(".beam[opacity='1']")) == 7
 }
+
+test "the angles along a crowded path don't cover each other" {
+  tab = open_tab("/")
+  tab.click("The Sovereign")
+  aim_at(tab, 356, 66)
+  flash_and_skip(tab)
+  tab.click("Follow indigo")
+  boxes = tab.bounding_boxes(css(".angle"))
+  expect boxes.size > 4
+  for i, later in boxes {
+    expect not boxes[..i].any(earlier => earlier.overlaps(later))
+  }
+}

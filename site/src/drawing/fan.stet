@@ -31,7 +31,7 @@ view Streak(ray: Ray, time: Int) {
   live tip = ray.point_when(time)
 
   // The eye sees faint light as brighter than it is.
-  live glow = (F64(ray.light.brightness) / F64(full_brightness)).sqrt()
+  live glow = (F64(ray.light.brightness) / F64(full_brightness)).pow(0.45)
 
   <polygon points={haze(ray, @tip, 1.0)} stroke="none" fill-opacity={0.11 * @glow}/>
   <polygon points={haze(ray, @tip, 0.45)} stroke="none" fill-opacity={0.2 * @glow}/>

@@ -16,7 +16,7 @@ pub view Gem(stone: Stone) {
       stroke-opacity="0.07"
       stroke-width="14"
     />
-    <polygon points={@outline} fill={stone.material.tint} fill-opacity="0.5"/>
+    <polygon points={@outline} fill={stone.material.tint} fill-opacity="0.4"/>
     for i, part in stone.parts key i { <Inclusion part={part}/> }
     for i, edge in stone.outline.edges key i { <Sheen edge={edge}/> }
     <polygon class="outline" points={@outline} fill="none" stroke="#dbe6ff" stroke-width="1.6"/>
@@ -40,7 +40,7 @@ view Inclusion(part: Part) {
 
 // This is only for show. It has no lines, so that it isn't taken for something that turns light.
 view Sheen(edge: Edge) {
-  live shine = 0.05 + 0.035 * edge.normal().dot(toward_window)
+  live shine = 0.04 + 0.03 * edge.normal().dot(toward_window)
   live peak = edge.point_at(0.5) * 0.62
 
   <g fill="#cfe0ff">

@@ -27,7 +27,7 @@ view GuideLine(ray: Ray) {
   live course = ray.light.course
 
   if ray.light.exit_facet is none {
-    <polyline points={points([@course.from, ray.end_point()])} stroke-opacity="0.5"/>
+    <polyline points={points([@course.from, ray.end_point()])} stroke-opacity="0.75"/>
   } else {
     <polyline
       points={points([@course.from, @course.point_at(reach_outside)])}

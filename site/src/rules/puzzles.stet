@@ -167,8 +167,8 @@ const doublet = Puzzle {
 const heart = Puzzle {
   id: "heart",
   name: "The Hidden Heart",
-  lesson: "A diamond is sealed inside this tourmaline. Every color that you need has to pass "
-    + "through it.",
+  lesson: "A diamond is sealed inside this tourmaline. Light gets into it easily, but needs the "
+    + "right angle to get out again.",
   stone: Stone {
     material: :tourmaline,
     outline: Polygon([(-45, -185), (45, -185), (185, 55), (140, 132), (-140, 132), (-185, 55)]),
