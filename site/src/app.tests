@@ -1,5 +1,5 @@
-import test_tabs { css, open_tab }
-import ./helpers { aim_at, readings }
+import test_tabs { css, open_blank_tab, open_tab, wait }
+import ./helpers { aim_at, lit_cups, readings }
 
 with test_tabs
 
@@ -33,10 +33,10 @@ test "the keys aim and fire, but not behind the help" {
   expect readings(tab) == ["facet 3, 51% along", "-48.5°"]
   tab.click("How to play")
   tab.press("f")
-  expect tab.count(css(".fan")) == 0 and tab.count(css(".coaching")) == 1
+  expect tab.count(css(".guide")) == 1 and tab.is_disabled("Time")
   tab.click("Back to the bench")
   tab.press("f")
-  expect tab.count(css(".fan")) == 1 and tab.count(css(".coaching")) == 0
+  expect tab.count(css(".guide")) == 0 and not tab.is_disabled("Time")
 }
 
 test "sound stays off after a reload" {
@@ -64,4 +64,17 @@ test "choosing a stone on a phone brings the bench into sight" {
   tab.resize(390, 800)
   tab.click("The Sovereign")
   expect tab.bounding_box(css("#bench")).y > 0.0
+}
+
+test "a newcomer is shown a flash, unless they've asked for less motion" {
+  is_reduced = each(false, true)
+  tab = open_blank_tab()
+  tab.set_reduced_motion(is_reduced)
+  tab.visit("/")
+  tab.set_frame_rate(10)
+  wait(6s)
+  expect lit_cups(tab).size == (if is_reduced { 0 } else { 1 })
+  expect tab.is_visible("0 of 9 stones solved") and tab.count(css(".coaching")) == 1
+  tab.click("The Kite")
+  expect tab.count(css(".coaching")) == 0
 }

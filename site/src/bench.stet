@@ -61,7 +61,7 @@ pub view Bench() {
     on.pointercancel={let_go(event)}
   >
     <Rail/>
-    if game.fired is none and collection.solved.is_empty() { <Coaching/> }
+    if game.position == 0 and collection.solved.is_empty() { <Coaching/> }
     <Gem stone={@stone}/>
     <FacetNumbers stone={@stone}/>
     <Stripes stone={@stone} targets={game.puzzle.targets}/>

@@ -69,6 +69,16 @@ pub fn nudge(spots: Int = 0, tilt: Int = 0) {
 
 pub fn fire() {
   sound.prepare()
+  start_flash()
+}
+
+// A newcomer is shown one flash, which nearly solves the first stone.
+task demonstrate {
+  is_still = Window.matches_media("(prefers-reduced-motion: reduce)")
+  if collection.solved.is_empty() and not is_still { start_flash() }
+}
+
+fn start_flash() {
   @fired = @aimed
   @time = 0
   @phase = :playing
