@@ -67,3 +67,10 @@ fn check_ray(stretch: Ray, color: Color, gem: Stone) {
     expect (next.course.heading.dot(normal) < 0.0) == (i == 0)
   }
 }
+
+test "bright light that's trapped for a long time still finds its way out" {
+  rays = sovereign.flash(Aim { spot: 356, tilt: 63 }).beams.flat_map(beam => beam.rays)
+  expect rays.any(
+    it => it.fate is :escaped and it.light.turns > 16 and it.light.brightness > 300_000
+  )
+}

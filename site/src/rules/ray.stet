@@ -8,7 +8,7 @@ import ./target { Target }
 // Light could bounce for ever, so it's counted as lost once it's this faint or has turned this
 // often.
 const faintest = full_brightness / 200
-const most_turns = 16
+const most_turns = 40
 
 // Light that's setting off in a straight line. Times are in ticks, and light in air takes 1,000
 // of them to cross one unit of the bench.
