@@ -1,7 +1,7 @@
 // The whole life of one flash: every ray of each of its seven colors.
 import ./aim { Aim }
 import ./geometry { Course }
-import ./ray { Light, Ray, follow }
+import ./ray { Light, Ray, follow, reaches_own_target }
 import ./spectrum { Color, full_brightness }
 import ./stone { Stone }
 import ./target { Target }
@@ -36,11 +36,7 @@ fn trace_beam(color: Color, course: Course, stone: Stone, targets: [Target]) -> 
 
   // Light is only ever caught by a target of its own color, and from that target's facet.
   claim every ray in result.rays {
-    if ray.fate is :caught {
-      any target in targets {
-        target.color == color and ray.light.exit_facet == target.facet
-      }
-    }
+    if ray.fate is :caught { reaches_own_target(ray.light, color, targets) }
   }
 
   var rays = List<Ray>()

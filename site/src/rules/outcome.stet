@@ -13,11 +13,13 @@ pub fn tally(beam: Beam, time: Int) -> Tally {
   }
 
   claim result.moving >= 0 and result.caught >= 0 and result.escaped >= 0 and result.lost >= 0
+  claim result.caught == beam.rays.sum(ray => caught_by(ray, time))
 
   var sums = Tally {}
   for at, ray in beam.rays {
     invariant sums.moving + sums.caught + sums.escaped + sums.lost
       == beam.rays[..at].sum(done => held_by(done, time))
+    invariant sums.caught == beam.rays[..at].sum(done => caught_by(done, time))
 
     if time < ray.light.start { continue }
     brightness = ray.light.brightness
@@ -33,7 +35,18 @@ pub fn tally(beam: Beam, time: Int) -> Tally {
   sums
 }
 
+spec fn caught_by(ray: Ray, time: Int) -> Int {
+  if ray.fate is :caught and time >= ray.light.start + ray.ticks { ray.light.brightness } else { 0 }
+}
+
 pub fn is_lit(flash: Flash, target: Target, time: Int) -> Bool {
+  // Only the target's own color counts, and it takes a tenth of that.
+  claim every beam in flash.beams {
+    if beam.color == target.color {
+      result == (10 * beam.rays.sum(ray => caught_by(ray, time)) >= full_brightness)
+    }
+  }
+
   tally(flash.beam(target.color), time).caught >= needed_brightness
 }
 

@@ -34,11 +34,20 @@ pub fn Ray.point_when(self, time: Int) -> Vector {
   @light.course.point_at(@length * F64(time - @light.start) / F64(@ticks))
 }
 
+pub spec fn reaches_own_target(light: Light, color: Color, targets: [Target]) -> Bool {
+  any target in targets {
+    target.color == color
+      and light.exit_facet == target.facet
+      and target.distance_along(light.course) is not none
+  }
+}
+
 // Follows light until something stops it or turns it.
 pub fn follow(light: Light, color: Color, stone: Stone, targets: [Target]) -> Ray {
   claim identical(result.light, light)
-  claim if result.fate is :caught {
-    any target in targets { target.color == color and light.exit_facet == target.facet }
+  claim if result.fate is :caught { reaches_own_target(light, color, targets) }
+  claim if result.fate is :met(meeting, _, _) {
+    meeting.color == color and meeting.from == light.material
   }
 
   (length, fate) = next_stop(light, color, stone, targets)
