@@ -10,12 +10,37 @@ main {
   background: none;
 }
 
-header { grid-area: title; display: grid; gap: 0.4rem; align-content: start; }
-hgroup { grid-area: introduction; display: grid; gap: 0.3rem; align-content: start; }
+header {
+  grid-area: title;
+  display: grid;
+  gap: 0.4rem;
+  align-content: start;
+}
+
+hgroup {
+  grid-area: introduction;
+  display: grid;
+  gap: 0.3rem;
+  align-content: start;
+}
+
 .stage { grid-area: stage; margin-inline: -0.75rem; }
-.shelf { grid-area: shelf; display: grid; gap: 1.4rem; align-content: start; }
+
+.shelf {
+  grid-area: shelf;
+  display: grid;
+  gap: 1.4rem;
+  align-content: start;
+}
+
 .shelf .row { --gap: 0; }
-.panel { grid-area: panel; display: grid; gap: 1rem; align-content: start; }
+
+.panel {
+  grid-area: panel;
+  display: grid;
+  gap: 1rem;
+  align-content: start;
+}
 
 header p { margin: 0 0 0.4rem; }
 h1 { margin: 0; font-size: 1.5rem; font-weight: 400; }
@@ -24,7 +49,12 @@ h2 { font: 1.9rem / 1.15 var(--font-heading); }
 
 @media (min-width: 48rem) {
   main {
-    grid-template: "title title" "stage introduction" "stage panel" 1fr "shelf shelf" / minmax(0, 1fr) 19rem;
+    grid-template:
+      "title title"
+      "stage introduction"
+      "stage panel" 1fr
+      "shelf shelf"
+      / minmax(0, 1fr) 19rem;
     gap: 1rem 1.5rem;
   }
 
@@ -33,7 +63,10 @@ h2 { font: 1.9rem / 1.15 var(--font-heading); }
 
 @media (min-width: 72rem) {
   main {
-    grid-template: "title stage introduction" minmax(10.5rem, auto) "shelf stage panel" 1fr / 14.5rem minmax(0, 1fr) 20rem;
+    grid-template:
+      "title stage introduction" minmax(10.5rem, auto)
+      "shelf stage panel" 1fr
+      / 14.5rem minmax(0, 1fr) 20rem;
     padding: 0 1.5rem;
   }
 
