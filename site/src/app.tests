@@ -25,6 +25,8 @@ test "the bench shows the stone, its cups and their facets" {
   expect tab.texts(css(".cup")) == ["R", "V"]
   expect tab.attribute(css(".cup", text: "R"), "transform") == "translate(304 23)"
   expect tab.attribute(css(".stripe[stroke='#ff3b47']"), "points") == "5.2,-177.9 160.2,102.1"
+  tab.click("The Kite")
+  expect tab.attribute(css(".stripe[stroke='#ff8f26']"), "points") == "-5.2,202.9 -150.2,-57.1"
 }
 
 test "the keys aim and fire, but not behind the help" {

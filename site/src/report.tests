@@ -32,6 +32,7 @@ test "following a color shows its angles, and where its light went" {
   expect tab.texts(css(".angle")) == ["29° splits"]
   expect tab.has_text(css(".account"), "Red: 0% moving, 89.1% caught, 10.")
   expect (tab.attribute(css(".gauge.red .caught"), "style") else "").contains("89.1%")
+  expect (tab.attribute(css(".gauge.red .escaped"), "style") else "").contains("10.")
   expect tab.count(css(".beam[opacity='1']")) == 1
     and tab.attribute(css(".beam.red"), "opacity") == "1"
 

@@ -26,6 +26,7 @@ test "a slab moves each color aside by its own amount, and doesn't turn it" {
 test "light is slower in the stone, and dimmer after it" {
   exit = brightest_exit(Flash(block(:diamond), [], head_on), :green)
   expect exit.light.start == 259_994 + 200 * 2420
+  expect is_at(exit.point_when(exit.light.start + 50_000), 2.0, 150.0)
   expect exit.light.brightness == 684_922  // Each of two facets passes 82.76%.
 }
 
