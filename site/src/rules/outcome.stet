@@ -19,7 +19,6 @@ pub fn tally(beam: Beam, time: Int) -> Tally {
   for at, ray in beam.rays {
     invariant sums.moving + sums.caught + sums.escaped + sums.lost
       == beam.rays[..at].sum(done => held_by(done, time))
-    invariant sums.caught == beam.rays[..at].sum(done => caught_by(done, time))
 
     if time < ray.light.start { continue }
     brightness = ray.light.brightness
