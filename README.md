@@ -25,9 +25,9 @@ It's written in Stet, whose pages are experimental, and has been tried only in C
 | Rule | Proved | Only tested |
 |-|-|-|
 | A flash always has seven colors. | Every flash has exactly one beam of each. | That all seven are drawn. |
-| A cup takes only its own color. | A ray is caught only if it left by the facet of a cup of its color, and its line is found to meet that cup. A cup is lit exactly when a tenth of its own color has been caught. | Finding whether a line meets a cup, and which facet it left by. That a ray which does meet its cup is caught. |
+| A cup takes only its own color. | A ray is caught only if it left by the facet of a cup of its color, and its line is found to meet that cup. A cup is lit exactly when at least a tenth of its own color has been caught. | Finding whether a line meets a cup, and which facet it left by. That a ray which does meet its cup is caught. |
 | Splitting never adds brightness. | The parts of a split add up to the whole. At every moment, each color's light that's moving, caught, gone or lost adds up to exactly what left the lamp. | The share that's reflected, by Fresnel's equations. |
-| A color's angle and the two materials decide whether it escapes. | Some light gets through exactly when Snell's law allows it, for the ray's own color and material. Light that's head-on always does, and none leaves a stone for the air at 45° or more. If a ray is trapped, so is any shallower one. | Finding the facet, the angle and the material beyond it, and the way that each ray then goes. |
+| A color's angle and the two materials decide whether it escapes. | Some light gets through exactly when one test of the ray's color, its angle and the two materials allows it. Light that's head-on always does, and none leaves a stone for the air at 45° or more. If a ray is trapped, so is any shallower one. | That this test gives the critical angles of Snell's law. Finding the facet, the angle and the material beyond it, and the way that each ray then goes. |
 
 All that the page draws and does is only tested, as is the fact that every stone can be solved.
 No test listens to the chimes.
