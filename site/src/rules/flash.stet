@@ -65,5 +65,9 @@ pub fn Flash.beam(self, color: Color) -> read Beam {
 
 // The time when the last of the light has stopped.
 pub fn Flash.end(self) -> Int {
+  claim every beam in @beams {
+    every ray in beam.rays { ray.light.start + ray.ticks <= result }
+  }
+
   @beams.flat_map(beam => beam.rays.map(ray => ray.end())).max() else 0
 }

@@ -38,6 +38,11 @@ spec fn caught_by(ray: Ray, time: Int) -> Int {
   if ray.fate is :caught and time >= ray.light.start + ray.ticks { ray.light.brightness } else { 0 }
 }
 
+// All that a beam's cup catches, however long it takes.
+pub spec fn caught_in_all(beam: Beam) -> Int {
+  beam.rays.sum(ray => if ray.fate is :caught { ray.light.brightness } else { 0 })
+}
+
 pub fn is_lit(flash: Flash, target: Target, time: Int) -> Bool {
   // Only the target's own color counts, and it takes a tenth of that.
   claim every beam in flash.beams {
@@ -50,6 +55,8 @@ pub fn is_lit(flash: Flash, target: Target, time: Int) -> Bool {
 }
 
 pub fn lights_all(flash: Flash, targets: [Target], time: Int) -> Bool {
+  claim result == every target in targets { is_lit(flash, target, time) }
+
   targets.all(target => is_lit(flash, target, time))
 }
 

@@ -1,7 +1,8 @@
 // A stone with its targets.
 import ./aim { Aim }
 import ./flash { Flash }
-import ./outcome { lights_all }
+import ./outcome { caught_in_all, lights_all }
+import ./spectrum { full_brightness }
 import ./stone { Stone }
 import ./target { Target }
 
@@ -23,6 +24,11 @@ pub type Hint = facet | spot | angle
 pub fn Puzzle.flash(self, aim: Aim) -> Flash { Flash(@stone, @targets, aim) }
 
 pub fn Puzzle.is_solved_by(self, aim: Aim) -> Bool {
+  // Every cup has to catch a tenth of its own color, and that's all that it takes.
+  claim result == every target in @targets {
+    10 * caught_in_all(Flash(@stone, @targets, aim).beam(target.color)) >= full_brightness
+  }
+
   fired = @flash(aim)
   lights_all(fired, @targets, fired.end())
 }

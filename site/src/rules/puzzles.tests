@@ -1,5 +1,5 @@
 import ./aim { Tilt }
-import ./outcome { tally }
+import ./outcome { is_lit, tally }
 import ./ray { Ray }
 import ./spectrum { Color }
 import ./target { target_radius }
@@ -7,6 +7,19 @@ import ./target { target_radius }
 test "every stone can be solved, and none starts solved" {
   chosen = puzzles[each(0..9)]
   expect chosen.is_solved_by(chosen.answer) and not chosen.is_solved_by(chosen.first_aim)
+}
+
+test "one dark cup leaves a stone unsolved, whichever it is" {
+  (spot, tilt, dark) = each(
+    (272, 51, Color.red),
+    (73, 86, Color.yellow),
+    (79, 96, Color.green),
+    (79, 92, Color.blue),
+    (70, 89, Color.violet),
+  )
+  fired = heart.flash(Aim { spot, tilt })
+  expect heart.targets.all(cup => is_lit(fired, cup, fired.end()) == (cup.color != dark))
+  expect not heart.is_solved_by(Aim { spot, tilt })
 }
 
 test "no answer has to be hit exactly" {
