@@ -36,6 +36,7 @@ fn news_of(target: Target) -> Text {
     :wide(degrees) => "right facet, but {max(degrees, 0.1).to_fixed(1)}° wide"
     :faint => "too faint: {percent(caught)}, and needs {percent(needed_brightness)}"
     :wrong_facet => "came from the wrong facet"
+    :scattered(left) => "{percent(left)} left by facet {target.facet + 1}, but scattered"
     :trapped => "too shallow to escape facet {target.facet + 1}"
     :astray => "little or none left by facet {target.facet + 1}"
   }

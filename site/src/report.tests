@@ -1,4 +1,4 @@
-// The figures here were worked out from the textbook's formulas for a prism.
+// The figures for The Prism were worked out from the textbook's formulas.
 import test_tabs { css, open_tab, role }
 import ./helpers { aim_at, flash_and_skip }
 
@@ -16,6 +16,38 @@ test "the report says what each cup got, and by how much a color missed" {
   expect tab.is_visible("Your last flash") and tab.is_visible("right facet, but 5.1° wide")
   flash_and_skip(tab)
   expect tab.texts(news) == ["too shallow to escape facet 1", "too shallow to escape facet 1"]
+}
+
+// Flashes a stone, and reads what the list says of one cup.
+fn news_after(stone: Str, spot: Int, tilt: Int, cup: Str) -> Text {
+  tab = open_tab("/")
+  tab.click(stone)
+  aim_at(tab, spot, tilt)
+  flash_and_skip(tab)
+  row = tab.texts(css(".verdict b")).find_where(it => it == cup) else panic("there's no such cup")
+  tab.texts(css(".verdict span"))[row]
+}
+
+test "faint rays that leave by the right facet are added up" {
+  // Four rays leave, with 7.0%, 8.1%, 0.9% and 7.5%.
+  expect news_after("The Feather", 113, 18, "Indigo") == "23% left by facet 5, but scattered"
+}
+
+test "a color isn't said to be trapped if a tenth of it got out" {
+  expect news_after("The Kite", 0, -6, "Indigo") == "10% left by facet 2, but scattered"
+}
+
+test "a ray that's lost as it leaves isn't said to have gone wide" {
+  // 14% is lost at the facet, on its 41st turn, and is never drawn. Only 7% gets out.
+  expect news_after("The Feather", 189, -156, "Indigo") == "little or none left by facet 5"
+}
+
+test "the other ways to miss each have their own words" {
+  // This is 9.54%, which mustn't be rounded up to enough.
+  expect news_after("The Peppered Pear", 12, 43, "Violet") == "too faint: 9%, and needs 10%"
+  expect news_after("The Kite", 0, -1, "Indigo") == "too faint: <1%, and needs 10%"
+  expect news_after("The Shard", 194, 112, "Red") == "came from the wrong facet"
+  expect news_after("The Brilliant", 0, -170, "Red") == "little or none left by facet 2"
 }
 
 test "the report doesn't give away a flash that's still going" {

@@ -60,20 +60,91 @@ pub fn lights_all(flash: Flash, targets: [Target], time: Int) -> Bool {
   targets.all(target => is_lit(flash, target, time))
 }
 
-pub type Verdict = lit | wide(degrees: F64) | faint | wrong_facet | trapped | astray
+pub type Verdict =
+  | lit
+  | wide(degrees: F64)
+  | wrong_facet
+  | faint
+  | scattered(brightness: Int)
+  | trapped
+  | astray
 
 // If a target stays dark, this is the nearest that its color came to lighting it.
 pub fn verdict(flash: Flash, target: Target) -> Verdict {
+  claim is_true_of(result, flash.beam(target.color), target)
+
+  // Nobody is told that a lit cup is dark, or that a dark one is lit.
+  claim (result is :lit) == is_enough(caught_in_all(flash.beam(target.color)))
+
+  // Nobody is sent looking for another way out when enough light already takes the right one.
+  claim if is_enough(left_in_all(flash.beam(target.color), target.facet)) {
+    result is not (:trapped | :astray)
+  }
+
   if is_lit(flash, target, flash.end()) { return :lit }
 
   rays = flash.beam(target.color).rays
   bright = rays.filter(ray => ray.light.brightness >= needed_brightness)
-  leaving = bright.filter(ray => ray.light.exit_facet is not none)
-  misses = leaving.filter(ray => ray.light.exit_facet == target.facet)
+  leaving = bright.filter(ray => way_out(ray) is not none)
+  misses = leaving.filter(ray => way_out(ray) == target.facet)
   if misses.map(ray => degrees_wide(ray, target)).min() is some(degrees) { return :wide(degrees) }
   if leaving.any(ray => target.distance_along(ray.light.course) is not none) { return :wrong_facet }
   if rays.any(ray => ray.fate is :caught) { return :faint }
+
+  left = rays.sum(ray => if way_out(ray) == target.facet { ray.light.brightness } else { 0 })
+  if left >= needed_brightness { return :scattered(left) }
   if bright.any(ray => is_trapped_at(ray, target.facet)) { :trapped } else { :astray }
+}
+
+// What each verdict says that the light did. Each also denies the nearer misses above it.
+spec fn is_true_of(said: Verdict, beam: Beam, target: Target) -> Bool {
+  (caught, left) = (caught_in_all(beam), left_in_all(beam, target.facet))
+  has_miss = any ray in beam.rays {
+    is_enough(ray.light.brightness) and has_left_by(ray, target.facet) and ray.fate is :escaped
+  }
+
+  has_stray = any ray in beam.rays {
+    is_enough(ray.light.brightness)
+      and ray.light.exit_facet is some(facet)
+      and facet != target.facet
+      and has_left_by(ray, facet)
+      and target.distance_along(ray.light.course) is not none
+  }
+
+  has_trapped = any ray in beam.rays {
+    is_enough(ray.light.brightness)
+      and ray.fate is :met(meeting, _, some(facet))
+      and facet == target.facet
+      and not meeting.can_escape()
+  }
+
+  match said {
+    :lit => is_enough(caught)
+    :wide(_) => has_miss
+    _ if has_miss => false
+    :wrong_facet => has_stray
+    _ if has_stray => false
+    :faint => not is_enough(caught) and any ray in beam.rays { ray.fate is :caught }
+    _ if caught > 0 => false
+    :scattered(brightness) => brightness == left and is_enough(left)
+    :trapped => not is_enough(left) and has_trapped
+    :astray => not is_enough(left) and not has_trapped
+  }
+}
+
+spec fn is_enough(brightness: Int) -> Bool { 10 * brightness >= full_brightness }
+
+spec fn has_left_by(ray: Ray, facet: Int) -> Bool {
+  ray.light.exit_facet == facet and ray.fate is :caught | :escaped
+}
+
+spec fn left_in_all(beam: Beam, facet: Int) -> Int {
+  beam.rays.sum(ray => if has_left_by(ray, facet) { ray.light.brightness } else { 0 })
+}
+
+// A ray that's lost as it crosses a facet is never seen to leave.
+fn way_out(ray: Ray) -> Int? {
+  if ray.fate is :caught | :escaped { ray.light.exit_facet } else { none }
 }
 
 // How far the ray would have to turn to touch the target's rim.
