@@ -1,7 +1,7 @@
 // The whole life of one flash: every ray of each of its seven colors.
 import ./aim { Aim }
 import ./geometry { Course }
-import ./ray { Light, Ray, follow, reaches_own_target }
+import ./ray { Light, Ray, follow, is_caught_fairly, is_lost_fairly, is_turned_fairly }
 import ./spectrum { Color, full_brightness }
 import ./stone { Stone }
 import ./target { Target }
@@ -26,18 +26,24 @@ spec fn set_off_by(light: Light, time: Int) -> Int {
   if time >= light.start { light.brightness } else { 0 }
 }
 
+spec fn ends_fairly(ray: Ray, color: Color, stone: Stone, targets: [Target]) -> Bool {
+  is_caught_fairly(ray, color, targets)
+    and is_lost_fairly(ray, stone)
+    and is_turned_fairly(ray, color, stone)
+}
+
 pub fn Flash.new(stone: Stone, targets: [Target], aim: Aim) -> Flash {
+  claim every beam in result.beams {
+    every ray in beam.rays { ends_fairly(ray, beam.color, stone, targets) }
+  }
+
   course = aim.course(stone)
   Flash { beams: Color.all.map(color => trace_beam(color, course, stone, targets)) }
 }
 
 fn trace_beam(color: Color, course: Course, stone: Stone, targets: [Target]) -> Beam {
   claim result.color == color
-
-  // Light is only ever caught by a target of its own color, and from that target's facet.
-  claim every ray in result.rays {
-    if ray.fate is :caught { reaches_own_target(ray.light, color, targets) }
-  }
+  claim every ray in result.rays { ends_fairly(ray, color, stone, targets) }
 
   var rays = List<Ray>()
   var waiting: List<Light> = [Light { course, brightness: full_brightness }]

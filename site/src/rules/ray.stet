@@ -2,7 +2,7 @@
 import ./geometry { Course, Vector }
 import ./optics { Material, Meeting, to_sine }
 import ./spectrum { Brightness, Color, full_brightness }
-import ./stone { Hit, Stone }
+import ./stone { Filling, Hit, Stone }
 import ./target { Target }
 
 // Light could bounce for ever, so it's counted as lost once it's this faint or has turned this
@@ -34,7 +34,7 @@ pub fn Ray.point_when(self, time: Int) -> Vector {
   @light.course.point_at(@length * F64(time - @light.start) / F64(@ticks))
 }
 
-pub spec fn reaches_own_target(light: Light, color: Color, targets: [Target]) -> Bool {
+spec fn reaches_own_target(light: Light, color: Color, targets: [Target]) -> Bool {
   any target in targets {
     target.color == color
       and light.exit_facet == target.facet
@@ -42,13 +42,63 @@ pub spec fn reaches_own_target(light: Light, color: Color, targets: [Target]) ->
   }
 }
 
+// The limits are written out again here, so that a change to the code's is noticed.
+spec fn is_spent(light: Light) -> Bool {
+  1000 * light.brightness < 5 * full_brightness or light.turns > 40
+}
+
+// A ray is caught only if it leaves by its own cup's facet and meets that cup, and then always is,
+// unless it's spent.
+pub spec fn is_caught_fairly(ray: Ray, color: Color, targets: [Target]) -> Bool {
+  (ray.fate is :caught)
+    == (reaches_own_target(ray.light, color, targets) and not is_spent(ray.light))
+}
+
+// A ray is lost for just four reasons: it's too faint, it has turned too often, or the first thing
+// in its way is a corner or carbon.
+pub spec fn is_lost_fairly(ray: Ray, stone: Stone) -> Bool {
+  course = ray.light.course
+  is_swallowed = ray.fate is not :caught
+    and stone.first_hit(course) is some(hit)
+    and (stone.has_corner_at(course.point_at(hit.distance))
+      or lies_beyond(hit, course, stone) is :carbon)
+
+  (ray.fate is :lost) == (is_spent(ray.light) or is_swallowed)
+}
+
+// Any other ray is turned by the first edge in its way, according to its color, its angle, its own
+// material and the one beyond that edge. It's gone only if no edge is in its way.
+pub spec fn is_turned_fairly(ray: Ray, color: Color, stone: Stone) -> Bool {
+  course = ray.light.course
+  match ray.fate {
+    :met(meeting, normal, facet) => stone.first_hit(course) is some(hit)
+      and identical(ray.length, hit.distance)
+      and identical(normal, across(hit, course))
+      and facet == hit.facet
+      and meeting.color == color
+      and meeting.sine == to_sine(course.heading.cross(normal))
+      and meeting.from == ray.light.material
+      and lies_beyond(hit, course, stone) == :clear(meeting.to)
+    :escaped => stone.first_hit(course) is none
+    :caught | :lost => true
+  }
+}
+
+// The direction that's square to an edge, toward its far side.
+spec fn across(hit: Hit, course: Course) -> Vector {
+  hit.edge.normal() * hit.edge.normal().dot(course.heading).sign()
+}
+
+spec fn lies_beyond(hit: Hit, course: Course, stone: Stone) -> Filling {
+  stone.filling_at(course.point_at(hit.distance) + across(hit, course) * 1e-5)
+}
+
 // Follows light until something stops it or turns it.
 pub fn follow(light: Light, color: Color, stone: Stone, targets: [Target]) -> Ray {
   claim identical(result.light, light)
-  claim if result.fate is :caught { reaches_own_target(light, color, targets) }
-  claim if result.fate is :met(meeting, _, _) {
-    meeting.color == color and meeting.from == light.material
-  }
+  claim is_caught_fairly(result, color, targets)
+  claim is_lost_fairly(result, stone)
+  claim is_turned_fairly(result, color, stone)
 
   (length, fate) = next_stop(light, color, stone, targets)
   ticks = (length * F64(light.material.index(color))).round().to_int_clamped(low: 0)
@@ -57,13 +107,15 @@ pub fn follow(light: Light, color: Color, stone: Stone, targets: [Target]) -> Ra
 
 fn next_stop(light: Light, color: Color, stone: Stone, targets: [Target]) -> (F64, Fate) {
   if light.brightness < faintest or light.turns > most_turns { return (0.0, :lost) }
-  if stone.first_hit(light.course) is some(hit) {
-    return (hit.distance, fate_at(hit, light, color, stone))
-  }
 
+  // Outlines are convex, so nothing is in the way of light that has left by a facet.
   for target in targets {
     if target.color != color or light.exit_facet != target.facet { continue }
     if target.distance_along(light.course) is some(distance) { return (distance, :caught) }
+  }
+
+  if stone.first_hit(light.course) is some(hit) {
+    return (hit.distance, fate_at(hit, light, color, stone))
   }
 
   (light.course.distance_to_rail(), :escaped)
