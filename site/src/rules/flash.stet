@@ -1,7 +1,7 @@
 // The whole life of one flash: every ray of each of its seven colors.
 import ./aim { Aim }
 import ./geometry { Course }
-import ./ray { Light, Ray, follow, is_caught_fairly, is_lost_fairly, is_turned_fairly }
+import ./ray { Light, Ray, comes_from, follow, is_caught_fairly, is_lost_fairly, is_turned_fairly }
 import ./spectrum { Color, full_brightness }
 import ./stone { Stone }
 import ./target { Target }
@@ -32,7 +32,28 @@ spec fn ends_fairly(ray: Ray, color: Color, stone: Stone, targets: [Target]) -> 
     and is_turned_fairly(ray, color, stone)
 }
 
+// The first ray is all of the lamp's light, and every other comes from an earlier one.
+spec fn is_unbroken(rays: [Ray], course: Course) -> Bool {
+  every i, ray in rays { has_source(ray.light, rays[..i], course) }
+}
+
+spec fn has_source(light: Light, earlier: [Ray], course: Course) -> Bool {
+  if earlier.is_empty() {
+    identical(light, Light {
+      course,
+      brightness: full_brightness,
+      material: :air,
+      start: 0,
+      turns: 0,
+      exit_facet: none,
+    })
+  } else {
+    any ray in earlier { comes_from(light, ray) }
+  }
+}
+
 pub fn Flash.new(stone: Stone, targets: [Target], aim: Aim) -> Flash {
+  claim every beam in result.beams { is_unbroken(beam.rays, aim.course(stone)) }
   claim every beam in result.beams {
     every ray in beam.rays { ends_fairly(ray, beam.color, stone, targets) }
   }
@@ -43,11 +64,14 @@ pub fn Flash.new(stone: Stone, targets: [Target], aim: Aim) -> Flash {
 
 fn trace_beam(color: Color, course: Course, stone: Stone, targets: [Target]) -> Beam {
   claim result.color == color
+  claim is_unbroken(result.rays, course)
   claim every ray in result.rays { ends_fairly(ray, color, stone, targets) }
 
   var rays = List<Ray>()
   var waiting: List<Light> = [Light { course, brightness: full_brightness }]
   while waiting.pop() is some(light) {
+    invariant is_unbroken(rays, course)
+    invariant every next in waiting { has_source(next, rays, course) }
     invariant every time: Int {
       if time >= 0 {
         rays.sum(ray => held_by(ray, time)) + waiting.sum(next => set_off_by(next, time))

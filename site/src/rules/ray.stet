@@ -133,9 +133,31 @@ fn fate_at(hit: Hit, light: Light, color: Color, stone: Stone) -> Fate {
   :met(Meeting { color, from: light.material, to: beyond, sine }, normal, hit.facet)
 }
 
+// Light sets off only where and when a ray met an edge, and counts one more turn. It's either on
+// the near side still, or it was allowed through to the far one. Only then has it left by a facet,
+// and the lamp's own ray is coming in.
+pub spec fn comes_from(light: Light, ray: Ray) -> Bool {
+  :met(meeting, _, facet) = ray.fate else return false
+  is_reflected = light.material == meeting.from and light.exit_facet is none
+  has_passed = meeting.can_escape()
+    and light.material == meeting.to
+    and light.exit_facet == (if ray.light.turns > 0 { facet } else { none })
+
+  identical(light.course.from, ray.end_point())
+    and light.start == ray.light.start + ray.ticks
+    and light.turns == ray.light.turns + 1
+    and (is_reflected or has_passed)
+}
+
 // The light that sets off from the ray's end: first what's reflected, and then what gets through.
 pub fn Ray.offspring(self) -> List<Light> {
-  claim every light in result { light.start == @light.start + @ticks }
+  claim every light in result { comes_from(light, self) }
+  claim if @fate is :met(meeting, _, _) {
+    result[0].material == meeting.from
+      and result[0].brightness == meeting.split(@light.brightness).reflected
+      and every light in result[1..] { light.material == meeting.to }
+  }
+
   claim match @fate {
     :met(meeting, _, _) => result.sum(light => light.brightness) == @light.brightness
       and result.size == (if meeting.can_escape() and @light.brightness > 0 { 2 } else { 1 })
