@@ -14,6 +14,10 @@ pub fn tally(beam: Beam, time: Int) -> Tally {
 
   claim result.moving >= 0 and result.caught >= 0 and result.escaped >= 0 and result.lost >= 0
   claim result.caught == beam.rays.sum(ray => caught_by(ray, time))
+  claim result.escaped
+    == beam.rays.sum(ray => if ray.fate is :escaped { carried_by(ray, time) } else { 0 })
+  claim result.lost
+    == beam.rays.sum(ray => if ray.fate is :lost { carried_by(ray, time) } else { 0 })
 
   var sums = Tally {}
   for at, ray in beam.rays {
@@ -35,7 +39,12 @@ pub fn tally(beam: Beam, time: Int) -> Tally {
 }
 
 spec fn caught_by(ray: Ray, time: Int) -> Int {
-  if ray.fate is :caught and time >= ray.light.start + ray.ticks { ray.light.brightness } else { 0 }
+  if ray.fate is :caught { carried_by(ray, time) } else { 0 }
+}
+
+// The light that has got to a ray's end.
+spec fn carried_by(ray: Ray, time: Int) -> Int {
+  if time >= ray.light.start + ray.ticks { ray.light.brightness } else { 0 }
 }
 
 // All that a beam's cup catches, however long it takes.
@@ -55,7 +64,9 @@ pub fn is_lit(flash: Flash, target: Target, time: Int) -> Bool {
 }
 
 pub fn lights_all(flash: Flash, targets: [Target], time: Int) -> Bool {
-  claim result == every target in targets { is_lit(flash, target, time) }
+  claim result == every target in targets {
+    is_enough(flash.beam(target.color).rays.sum(ray => caught_by(ray, time)))
+  }
 
   targets.all(target => is_lit(flash, target, time))
 }
