@@ -5,21 +5,22 @@ import storage
 import ./rules/aim { Aim }
 import ./rules/puzzle { Puzzle }
 import ./rules/puzzles { puzzles }
+import ./rules/winners { has_winner, keep_if_winner }
 
 data Collection { aims: Map<Text, Aim> = Map() }
 Collection is Json
 
 live saved = storage.slot("one-flash", Collection {})
 
-// Each saved aim is traced again, so that one that doesn't solve its stone earns no picture.
-pub live solved =
-  puzzles.filter(it => @saved.value.aims.get(it.id) is some(kept) and it.is_solved_by(kept))
+pub live solved = puzzles.filter(it => has_winner(@saved.value.aims, it))
 
 pub fn winning_aim(chosen: Puzzle) -> Aim? {
   if @solved.has(chosen) { @saved.value.aims.get(chosen.id) } else { none }
 }
 
-pub fn keep(chosen: Puzzle, winner: Aim) { @saved.change(it => it.aims[chosen.id] = winner) }
+pub fn keep(chosen: Puzzle, winner: Aim) {
+  @saved.change(it => keep_if_winner(edit it.aims, chosen, winner))
+}
 
 // Looks from `start` to the last stone, and then from the first.
 pub fn first_unsolved(start: Int) -> Int? {

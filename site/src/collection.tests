@@ -20,6 +20,38 @@ test "lighting only some of the cups solves nothing" {
   expect lit_cups(tab) == ["R"] and tab.is_visible("0 of 9 stones solved")
 }
 
+test "one dark cup earns no picture, and doesn't spoil one that was earned" {
+  set_time_limit(120s)
+  (stone, miss, winner, headline, caption) = each(
+    ("The Shard", (223, -136), (231, -135), "2 of 3 cups lit", "facet 5 at -67.5°"),
+    ("The Shard", (223, -161), (231, -135), "2 of 3 cups lit", "facet 5 at -67.5°"),
+    ("The Sovereign", (365, 73), (356, 72), "6 of 7 cups lit", "facet 8 at 36.0°"),
+  )
+  tab = open_tab("/")
+  tab.click(stone)
+  aim_at(tab, miss.0, miss.1)
+  flash_and_skip(tab)
+  expect tab.is_visible(headline) and tab.is_visible("0 of 9 stones solved")
+  expect tab.count(css(".picture")) == 0 and tab.stored(:local, "one-flash") is none
+
+  aim_at(tab, winner.0, winner.1)
+  flash_and_skip(tab)
+  tab.click("Close")
+  aim_at(tab, miss.0, miss.1)
+  flash_and_skip(tab)
+  expect tab.is_visible(headline) and tab.is_visible("1 of 9 stones solved")
+  tab.click("See its picture")
+  expect tab.texts(css("dialog p")) == ["One flash, in by {caption}."]
+}
+
+test "a saved aim that leaves one cup dark earns no picture" {
+  tab = open_tab("/")
+  tab.store(:local, "one-flash", `{"aims":{"shard":{"spot":231,"tilt":-135}}}`)
+  expect tab.count(css("#picture-2")) == 1
+  tab.store(:local, "one-flash", `{"aims":{"shard":{"spot":223,"tilt":-161}}}`)
+  expect tab.count(css(".picture")) == 0 and tab.is_visible("0 of 9 stones solved")
+}
+
 test "changing stones in mid-flash solves neither, and keeps the aim" {
   tab = open_tab("/")
   aim_at(tab, 110, -135)

@@ -39,6 +39,11 @@ pub live lit = @puzzle.targets.filter(target => {
 
 pub live is_all_lit = @lit.size == @puzzle.targets.size
 
+tested claim @is_all_lit == every target in @puzzle.targets { @lit.has(target) }
+
+// The flash that lit the cups is the one that the lamp is aimed for, which is the aim that's kept.
+tested claim if @is_all_lit { @puzzle.is_solved_by(@aim) }
+
 pub fn choose(next: Int) {
   if next == @position { return }
   @position = next
