@@ -61,3 +61,11 @@ test "a target takes nothing from another facet, or from a ray that passes it or
     .is_empty()
   expect colors_caught(Target { color: :red, facet: 2, center: Vector { y: -200.0 } }).is_empty()
 }
+
+test "a glint off the outside of a facet hasn't left by it, so it passes over the cup" {
+  cup = Target { color: :green, facet: 0, center: Vector { x: 42.0, y: -200.0 } }
+  rays = Flash(block(:diamond), [cup], Aim { spot: 10, tilt: -90 }).beam(:green).rays
+  crossing =
+    rays.filter(ray => ray.light.turns == 1 and cup.distance_along(ray.light.course) is not none)
+  expect crossing is [glint] and glint.light.brightness > 100_000 and glint.fate is :escaped
+}

@@ -1,6 +1,7 @@
-import ./aim { Aim }
-import ./geometry { Vector }
+import ./aim { Aim, Tilt }
+import ./geometry { Course, Vector }
 import ./helpers { block }
+import ./puzzles { puzzles }
 
 const head_on = Aim { spot: 25, tilt: 0 }
 
@@ -33,4 +34,37 @@ test "each way to miss has its own verdict" {
 
   // Its center is 45° away, and its rim is 6.9° nearer.
   expect verdict_for(head_on, 2, 102.0, 200.0) is :wide(degrees) and degrees.is_near(38.1, 0.01)
+}
+
+test "a miss is as wide as the least turn that would bring a bright ray to the cup" (
+  number: u8,
+  spot: u16,
+  tilt: Tilt,
+) {
+  chosen = puzzles[number % puzzles.size]
+  fired = chosen.flash(Aim { spot, tilt })
+  for cup in chosen.targets {
+    :wide(degrees) = verdict(fired, cup) else continue
+    expect degrees > 0.0
+    expect would_reach(fired, cup, degrees + 1e-6)
+    for step in 0..=40 {
+      expect not would_reach(fired, cup, (degrees - 1e-6) * F64(step) / 40.0)
+    }
+  }
+}
+
+fn would_reach(fired: Flash, cup: Target, degrees: F64) -> Bool {
+  for stretch in fired.beam(cup.color).rays {
+    light = stretch.light
+    if light.exit_facet != cup.facet or light.brightness < 100_000 or stretch.fate is :lost {
+      continue
+    }
+
+    for turn in [degrees, -degrees] {
+      turned = Course { ..light.course, heading: light.course.heading.turned(turn) }
+      if cup.distance_along(turned) is not none { return true }
+    }
+  }
+
+  false
 }

@@ -1,11 +1,12 @@
 import ./aim { Tilt }
+import ./geometry { rail_radius }
 import ./outcome { is_lit, tally }
 import ./ray { Ray }
 import ./spectrum { Color }
 import ./target { target_radius }
 
 test "every stone can be solved, and none starts solved" {
-  chosen = puzzles[each(0..9)]
+  chosen = puzzles[each(0..puzzles.size)]
   expect chosen.is_solved_by(chosen.answer) and not chosen.is_solved_by(chosen.first_aim)
 }
 
@@ -23,7 +24,7 @@ test "one dark cup leaves a stone unsolved, whichever it is" {
 }
 
 test "no answer has to be hit exactly" {
-  chosen = puzzles[each(0..9)]
+  chosen = puzzles[each(0..puzzles.size)]
   nearby = [(1, 0), (-1, 0), (0, 1), (0, -1)].map(
     ((spots, tilt)) => chosen.answer.nudged(chosen.stone, spots: spots, tilt: tilt)
   )
@@ -31,19 +32,36 @@ test "no answer has to be hit exactly" {
 }
 
 test "outlines are convex and clockwise, so light that has left can't come back" {
-  edges = puzzles[each(0..9)].stone.outline.edges
+  edges = puzzles[each(0..puzzles.size)].stone.outline.edges
   for edge in edges {
     expect edges.all(other => edge.normal().dot(other.from - edge.from) < 1e-9)
   }
 }
 
 test "a stone's targets differ in color, and don't overlap" {
-  targets = puzzles[each(0..9)].targets
+  targets = puzzles[each(0..puzzles.size)].targets
   for i, later in targets {
     for earlier in targets[..i] {
       expect earlier.color != later.color
       expect earlier.center.distance_to(later.center) > 2.0 * target_radius
     }
+  }
+}
+
+test "each cup is on the bench, and in front of its facet" {
+  chosen = puzzles[each(0..puzzles.size)]
+  for cup in chosen.targets {
+    edge = chosen.stone.outline.edges[cup.facet]
+    expect edge.normal().dot(cup.center - edge.from) > target_radius
+    expect cup.center.length() + target_radius < rail_radius
+  }
+}
+
+test "no layer or flaw sticks out of its stone" {
+  gem = puzzles[each(0..puzzles.size)].stone
+  corners = gem.parts.flat_map(part => part.shape.edges.map(edge => edge.from))
+  for edge in gem.outline.edges {
+    expect corners.all(corner => edge.normal().dot(corner - edge.from) < 1e-9)
   }
 }
 
@@ -59,7 +77,7 @@ test "every ray keeps to its material, and turns as Snell's law says" (
   tilt: Tilt,
   number: u8,
 ) {
-  chosen = puzzles[number % 9]
+  chosen = puzzles[number % puzzles.size]
   for beam in chosen.flash(Aim { spot, tilt }).beams {
     for stretch in beam.rays { check_ray(stretch, beam.color, chosen.stone) }
   }

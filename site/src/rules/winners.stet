@@ -10,7 +10,11 @@ pub fn has_winner(aims: Map<Text, Aim>, puzzle: Puzzle) -> Bool {
 }
 
 pub fn keep_if_winner(edit aims: Map<Text, Aim>, puzzle: Puzzle, aim: Aim) {
-  claim if puzzle.is_solved_by(aim) { aims.get(puzzle.id) == aim } else { identical(aims, old aims) }
+  claim if puzzle.is_solved_by(aim) {
+    aims.get(puzzle.id) == aim
+  } else {
+    identical(aims, old aims)
+  }
 
   // No flash costs a player a picture, whether it's this stone's or another's.
   claim if has_winner(old aims, puzzle) { has_winner(aims, puzzle) }
