@@ -29,6 +29,13 @@ test "the bench shows the stone, its cups and their facets" {
   expect tab.attribute(css(".stripe[stroke='#ff8f26']"), "points") == "-5.2,202.9 -150.2,-57.1"
 }
 
+test "stripes on one facet don't hide each other, and facets are numbered as the list has them" {
+  tab = open_tab("/")
+  expect tab.attribute(css(".stripe[stroke='#c457ff']"), "points") == "9.6,-180.3 164.6,99.7"
+  expect tab.texts(css(".facet-number")) == ["1", "2", "3"]
+  expect tab.attribute(css(".facet-number", text: "2"), "y") == "92"
+}
+
 test "the keys aim and fire, but not behind the help" {
   tab = open_tab("/")
   for key in ["d", "d", "a", "s", "s", "w"] { tab.press(key) }

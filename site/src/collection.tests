@@ -87,3 +87,17 @@ test "a saved aim that's wrong or unreadable earns no picture" {
   tab.reload()
   expect tab.is_visible("0 of 9 stones solved")
 }
+
+test "a collection that a player has already saved keeps all nine pictures" {
+  tab = open_tab("/")
+  tab.store(
+    :local,
+    "one-flash",
+    `{"aims":{"prism":{"spot":110,"tilt":-135},"shard":{"spot":231,"tilt":-135},`
+      + `"kite":{"spot":10,"tilt":-35},"brilliant":{"spot":6,"tilt":-1},`
+      + `"pear":{"spot":42,"tilt":33},"feather":{"spot":106,"tilt":-10},`
+      + `"doublet":{"spot":330,"tilt":132},"heart":{"spot":74,"tilt":89},`
+      + `"sovereign":{"spot":356,"tilt":72}}}`,
+  )
+  expect tab.is_visible("9 of 9 stones solved") and tab.count(css(".picture")) == 9
+}

@@ -57,3 +57,14 @@ test "time can be wound back, and stays where it's put" {
   expect tab.value("Time") == "5"
   expect tab.count(css("#bench .spark")) == 7 and lit_cups(tab).is_empty()
 }
+
+test "playback starts slowly, and speeds up" {
+  tab = open_tab("/")
+  tab.set_frame_rate(10)
+  tab.click("Flash")
+  wait(1s)
+  early = tab.value("Time").to_int() else panic("the slider has no number")
+  wait(1s)
+  later = tab.value("Time").to_int() else panic("the slider has no number")
+  expect 0 < early and later < 500 and later - early > early * 5 / 4
+}

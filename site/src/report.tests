@@ -77,6 +77,24 @@ test "following a color shows its angles, and where its light went" {
   expect tab.count(css(".beam[opacity='1']")) == 7
 }
 
+test "a color's account starts with all of it moving, and shows what carbon swallowed" {
+  tab = open_tab("/")
+  tab.click("The Peppered Pear")
+
+  // Head-on, zircon reflects (0.95 / 2.95)² of green. The rest goes straight up to the carbon.
+  aim_at(tab, 175, 0)
+  flash_and_skip(tab)
+  tab.click("Follow green")
+  expect tab.texts(css(".account"))
+    == ["Green: 0% moving, 0% caught, 10.4% gone off the bench, 89.6% lost in the stone."]
+  expect tab.attribute(css(".gauge.green .lost"), "style") == "height: 89.6%;"
+
+  tab.type("Time", "1")
+  expect tab.texts(css(".account"))
+    == ["Green: 100% moving, 0% caught, 0% gone off the bench, 0% lost in the stone."]
+  expect tab.attribute(css(".gauge.green .moving"), "style") == "height: 100%;"
+}
+
 test "the angles along a crowded path don't cover each other" {
   tab = open_tab("/")
   tab.click("The Sovereign")

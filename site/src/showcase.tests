@@ -53,3 +53,13 @@ test "a stone is still solved when the browser has no room to save it" {
   flash_and_skip(tab)
   expect tab.is_visible("The Prism, solved")
 }
+
+test "the next stone is the first unsolved one after this, going round from the last" {
+  (number, next) = each((2, "The Brilliant"), (8, "The Prism"))
+  tab = open_tab("/")
+  tab.click(puzzles[number].name)
+  aim_at(tab, puzzles[number].answer.spot, puzzles[number].answer.tilt)
+  flash_and_skip(tab)
+  tab.click("Next stone")
+  expect tab.texts(css("h2")) == [next] and tab.count(css("dialog")) == 0
+}
