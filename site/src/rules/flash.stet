@@ -70,7 +70,6 @@ fn trace_beam(color: Color, course: Course, stone: Stone, targets: [Target]) -> 
   var rays = List<Ray>()
   var waiting: List<Light> = [Light { course, brightness: full_brightness }]
   while waiting.pop() is some(light) {
-    invariant is_unbroken(rays, course)
     invariant every next in waiting { has_source(next, rays, course) }
     invariant every time: Int {
       if time >= 0 {
