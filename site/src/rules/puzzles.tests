@@ -105,3 +105,8 @@ test "bright light that's trapped for a long time still finds its way out" {
     it => it.fate is :escaped and it.light.turns > 16 and it.light.brightness > 300_000
   )
 }
+
+test "light that gets out after more than 40 turns still lights its cup" {
+  fired = brilliant.flash(Aim { spot: 13, tilt: 79 })
+  expect is_lit(fired, brilliant.targets[2], fired.end())
+}
