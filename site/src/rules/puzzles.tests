@@ -1,4 +1,4 @@
-import ./aim { Tilt }
+import ./aim { Tilt, max_tilt, spot_count }
 import ./geometry { rail_radius }
 import ./outcome { is_lit, tally }
 import ./ray { Ray }
@@ -109,4 +109,16 @@ test "bright light that's trapped for a long time still finds its way out" {
 test "light that gets out after more than 40 turns still lights its cup" {
   fired = brilliant.flash(Aim { spot: 13, tilt: 79 })
   expect is_lit(fired, brilliant.targets[2], fired.end())
+}
+
+test "at every aim that a player can take, the flash ends, and no bright ray just vanishes" {
+  set_time_limit(10m)
+  chosen = puzzles[each(0..puzzles.size)]
+  for spot in 0..spot_count(chosen.stone) {
+    for tilt in -max_tilt..=max_tilt {
+      for beam in chosen.flash(Aim { spot, tilt }).beams {
+        expect beam.rays.all(it => it.length > 0.0 or it.light.brightness < 5_000)
+      }
+    }
+  }
 }

@@ -42,10 +42,8 @@ spec fn reaches_own_target(light: Light, color: Color, targets: [Target]) -> Boo
   }
 }
 
-// The limits are written out again here, so that a change to the code's is noticed.
-spec fn is_spent(light: Light) -> Bool {
-  1000 * light.brightness < 5 * full_brightness or light.turns > 40
-}
+// The limit is written out again here, so that a change to the code's is noticed.
+spec fn is_spent(light: Light) -> Bool { 1000 * light.brightness < 5 * full_brightness }
 
 // A ray is caught only if it leaves by its own cup's facet and meets that cup, and then always is,
 // unless it's spent.
@@ -54,8 +52,8 @@ pub spec fn is_caught_fairly(ray: Ray, color: Color, targets: [Target]) -> Bool 
     == (reaches_own_target(ray.light, color, targets) and not is_spent(ray.light))
 }
 
-// A ray is lost for just four reasons: it's too faint, it has turned too often, or the first thing
-// in its way is a corner or carbon.
+// A ray is lost for just three reasons: it's too faint, or the first thing in its way is a corner
+// or carbon.
 pub spec fn is_lost_fairly(ray: Ray, stone: Stone) -> Bool {
   course = ray.light.course
   is_swallowed = ray.fate is not :caught

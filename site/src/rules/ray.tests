@@ -7,12 +7,11 @@ import ./helpers { block }
 import ./puzzle { Puzzle }
 import ./puzzles { puzzles }
 
-test "a ray is lost under 0.5% of its color, or after 40 turns, and not before" {
-  (brightness, turns) = (each(4_999, 5_000, 1_000_000), each(0, 40, 41))
+test "a ray is lost under 0.5% of its color and not before, however often it has turned" {
+  (brightness, turns) = (each(4_999, 5_000, 1_000_000), each(0, 40, 41, 5_000))
   course = Course { from: Vector {}, heading: Vector { x: 1.0 } }
   light = Light { course, brightness, turns, material: :glass }
-  expect (follow(light, :red, block(:glass), []).fate is :lost)
-    == (brightness == 4_999 or turns == 41)
+  expect (follow(light, :red, block(:glass), []).fate is :lost) == (brightness == 4_999)
 }
 
 test "rays agree with the model all round each stone" {
@@ -45,7 +44,7 @@ fn check_flash(chosen: Puzzle, aimed: Aim) {
 fn check_ray(stretch: Ray, color: Color, chosen: Puzzle) {
   light = stretch.light
   expect F64(stretch.ticks).is_near(stretch.length * 1000.0 * index_of(light.material, color), 0.51)
-  if light.brightness < 5_000 or light.turns > 40 {
+  if light.brightness < 5_000 {
     expect stretch.fate is :lost and stretch.length == 0.0
     return
   }
