@@ -68,3 +68,14 @@ test "playback starts slowly, and speeds up" {
   later = tab.value("Time").to_int() else panic("the slider has no number")
   expect 0 < early and later < 500 and later - early > early * 5 / 4
 }
+
+test "the longest flash of all, which turns 2,719 times, plays out in half a minute" {
+  set_time_limit(5m)
+  tab = open_tab("/")
+  tab.set_frame_rate(10)
+  tab.click("The Sovereign")
+  aim_at(tab, 220, -29)
+  tab.click("Flash")
+  wait(30s)
+  expect tab.value("Time") == "500" and tab.count(css(".fan polyline")) > 2_719
+}

@@ -37,9 +37,9 @@ test "a color isn't said to be trapped if a tenth of it got out" {
   expect news_after("The Kite", 0, -6, "Indigo") == "10% left by facet 2, but scattered"
 }
 
-test "a ray that's lost as it leaves isn't said to have gone wide" {
-  // 14% is lost at the facet, on its 41st turn, and is never drawn. Only 7% gets out.
-  expect news_after("The Feather", 189, -156, "Indigo") == "little or none left by facet 5"
+test "a ray that leaves late is still said to have gone wide" {
+  // 14% gets out on its 41st turn.
+  expect news_after("The Feather", 189, -156, "Indigo") == "right facet, but 7.7° wide"
 }
 
 test "the other ways to miss each have their own words" {

@@ -5,7 +5,7 @@ import ../rules/puzzles { puzzles }
 
 with test_tabs
 
-// This solves the last stone, and has rays as faint and as often turned as any can be.
+// This solves the last stone, and has rays that are very faint and often turned.
 const long_aim = Aim { spot: 350, tilt: 72 }
 
 // The line that a ray should have drawn by then.

@@ -6,6 +6,10 @@ import ./spectrum { Color, full_brightness }
 import ./stone { Stone }
 import ./target { Target }
 
+// No flash comes near this. It's here so that a new stone that holds light for ever fails the test
+// of every aim, and doesn't hang it.
+const most_turns = 10_000
+
 pub type Beam { pub readonly key color: Color, pub readonly rays: List<Ray> }
   // At every moment, all of a color's light adds up to just what left the lamp.
   claim every time: Int {
@@ -78,6 +82,7 @@ fn trace_beam(color: Color, course: Course, stone: Stone, targets: [Target]) -> 
       }
     }
 
+    if light.turns > most_turns { panic("the stone never lets this light go") }
     ray = follow(light, color, stone, targets)
     waiting.append(ray.offspring())
     rays.push(ray)

@@ -5,10 +5,8 @@ import ./spectrum { Brightness, Color, full_brightness }
 import ./stone { Filling, Hit, Stone }
 import ./target { Target }
 
-// Light could bounce for ever, so it's counted as lost once it's this faint or has turned this
-// often.
+// Light could go on splitting for ever, so it's counted as lost once it's this faint.
 const faintest = full_brightness / 200
-const most_turns = 40
 
 // Light that's setting off in a straight line. Times are in ticks, and light in air takes 1,000
 // of them to cross one unit of the bench.
@@ -104,7 +102,7 @@ pub fn follow(light: Light, color: Color, stone: Stone, targets: [Target]) -> Ra
 }
 
 fn next_stop(light: Light, color: Color, stone: Stone, targets: [Target]) -> (F64, Fate) {
-  if light.brightness < faintest or light.turns > most_turns { return (0.0, :lost) }
+  if light.brightness < faintest { return (0.0, :lost) }
 
   // Outlines are convex, so nothing is in the way of light that has left by a facet.
   for target in targets {
