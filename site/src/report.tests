@@ -37,6 +37,11 @@ test "a color isn't said to be trapped if a tenth of it got out" {
   expect news_after("The Kite", 0, -6, "Indigo") == "10% left by facet 2, but scattered"
 }
 
+test "the faintest rays count toward what left by a facet" {
+  // It's only a tenth with the rays that have under 0.5% each once they're out.
+  expect news_after("The Kite", 100, -24, "Indigo") == "10% left by facet 2, but scattered"
+}
+
 test "a ray that leaves late is still said to have gone wide" {
   // 14% gets out on its 41st turn.
   expect news_after("The Feather", 189, -156, "Indigo") == "right facet, but 7.7° wide"
