@@ -118,7 +118,6 @@ spec fn is_true_of(said: Verdict, beam: Beam, target: Target) -> Bool {
     is_enough(ray.light.brightness)
       and ray.light.exit_facet is some(facet)
       and facet != target.facet
-      and has_left_by(ray, facet)
       and target.distance_along(ray.light.course) is not none
   }
 
@@ -145,9 +144,7 @@ spec fn is_true_of(said: Verdict, beam: Beam, target: Target) -> Bool {
 
 spec fn is_enough(brightness: Int) -> Bool { 10 * brightness >= full_brightness }
 
-spec fn has_left_by(ray: Ray, facet: Int) -> Bool {
-  ray.light.exit_facet == facet and ray.fate is :caught | :escaped
-}
+spec fn has_left_by(ray: Ray, facet: Int) -> Bool { ray.light.exit_facet == facet }
 
 spec fn left_in_all(beam: Beam, facet: Int) -> Int {
   beam.rays.sum(ray => if has_left_by(ray, facet) { ray.light.brightness } else { 0 })

@@ -96,6 +96,11 @@ pub fn follow(light: Light, color: Color, stone: Stone, targets: [Target]) -> Ra
   claim is_lost_fairly(result, stone)
   claim is_turned_fairly(result, color, stone)
 
+  // Light that a facet has let out, with nothing in its way, is never said to be lost in the stone.
+  claim if light.exit_facet is not none and stone.first_hit(light.course) is none {
+    result.fate is :caught | :escaped
+  }
+
   (length, fate) = next_stop(light, color, stone, targets)
   ticks = (length * F64(light.material.index(color))).round().to_int_clamped(low: 0)
   Ray { light, length, ticks, fate }

@@ -44,7 +44,7 @@ fn check_flash(chosen: Puzzle, aimed: Aim) {
 fn check_ray(stretch: Ray, color: Color, chosen: Puzzle) {
   light = stretch.light
   expect F64(stretch.ticks).is_near(stretch.length * 1000.0 * index_of(light.material, color), 0.51)
-  if light.brightness < 5_000 {
+  if light.brightness < 5_000 and light.exit_facet is none {
     expect stretch.fate is :lost and stretch.length == 0.0
     return
   }
