@@ -96,13 +96,14 @@ pub fn verdict(flash: Flash, target: Target) -> Verdict {
 
   rays = flash.beam(target.color).rays
   bright = rays.filter(ray => ray.light.brightness >= needed_brightness)
-  leaving = bright.filter(ray => way_out(ray) is not none)
-  misses = leaving.filter(ray => way_out(ray) == target.facet)
+  leaving = bright.filter(ray => ray.light.exit_facet is not none)
+  misses = leaving.filter(ray => ray.light.exit_facet == target.facet)
   if misses.map(ray => degrees_wide(ray, target)).min() is some(degrees) { return :wide(degrees) }
   if leaving.any(ray => target.distance_along(ray.light.course) is not none) { return :wrong_facet }
   if rays.any(ray => ray.fate is :caught) { return :faint }
 
-  left = rays.sum(ray => if way_out(ray) == target.facet { ray.light.brightness } else { 0 })
+  left =
+    rays.sum(ray => if ray.light.exit_facet == target.facet { ray.light.brightness } else { 0 })
   if left >= needed_brightness { return :scattered(left) }
   if bright.any(ray => is_trapped_at(ray, target.facet)) { :trapped } else { :astray }
 }
@@ -111,7 +112,7 @@ pub fn verdict(flash: Flash, target: Target) -> Verdict {
 spec fn is_true_of(said: Verdict, beam: Beam, target: Target) -> Bool {
   (caught, left) = (caught_in_all(beam), left_in_all(beam, target.facet))
   has_miss = any ray in beam.rays {
-    is_enough(ray.light.brightness) and has_left_by(ray, target.facet) and ray.fate is :escaped
+    is_enough(ray.light.brightness) and has_left_by(ray, target.facet) and ray.fate is not :caught
   }
 
   has_stray = any ray in beam.rays {
@@ -148,11 +149,6 @@ spec fn has_left_by(ray: Ray, facet: Int) -> Bool { ray.light.exit_facet == face
 
 spec fn left_in_all(beam: Beam, facet: Int) -> Int {
   beam.rays.sum(ray => if has_left_by(ray, facet) { ray.light.brightness } else { 0 })
-}
-
-// A ray that's lost as it crosses a facet is never seen to leave.
-fn way_out(ray: Ray) -> Int? {
-  if ray.fate is :caught | :escaped { ray.light.exit_facet } else { none }
 }
 
 // How far the ray would have to turn to touch the target's rim.

@@ -5,7 +5,8 @@ import ./spectrum { Brightness, Color, full_brightness }
 import ./stone { Filling, Hit, Stone }
 import ./target { Target }
 
-// Light could go on splitting for ever, so it's counted as lost once it's this faint.
+// Light could go on splitting for ever, so inside a stone it's counted as lost once it's this
+// faint.
 const faintest = full_brightness / 200
 
 // Light that's setting off in a straight line. Times are in ticks, and light in air takes 1,000
@@ -41,13 +42,13 @@ spec fn reaches_own_target(light: Light, color: Color, targets: [Target]) -> Boo
 }
 
 // The limit is written out again here, so that a change to the code's is noticed.
-spec fn is_spent(light: Light) -> Bool { 1000 * light.brightness < 5 * full_brightness }
+spec fn is_spent(light: Light) -> Bool {
+  light.exit_facet is none and 1000 * light.brightness < 5 * full_brightness
+}
 
-// A ray is caught only if it leaves by its own cup's facet and meets that cup, and then always is,
-// unless it's spent.
+// A ray is caught only if it leaves by its own cup's facet and meets that cup, and then always is.
 pub spec fn is_caught_fairly(ray: Ray, color: Color, targets: [Target]) -> Bool {
-  (ray.fate is :caught)
-    == (reaches_own_target(ray.light, color, targets) and not is_spent(ray.light))
+  (ray.fate is :caught) == reaches_own_target(ray.light, color, targets)
 }
 
 // A ray is lost for just three reasons: it's too faint, or the first thing in its way is a corner
@@ -107,7 +108,7 @@ pub fn follow(light: Light, color: Color, stone: Stone, targets: [Target]) -> Ra
 }
 
 fn next_stop(light: Light, color: Color, stone: Stone, targets: [Target]) -> (F64, Fate) {
-  if light.brightness < faintest { return (0.0, :lost) }
+  if light.exit_facet is none and light.brightness < faintest { return (0.0, :lost) }
 
   // Outlines are convex, so nothing is in the way of light that has left by a facet.
   for target in targets {
