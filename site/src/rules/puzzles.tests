@@ -111,6 +111,10 @@ test "light that gets out after more than 40 turns still lights its cup" {
   expect is_lit(fired, brilliant.targets[2], fired.end())
 }
 
+test "a flash that passes very close to a corner still solves its stone" {
+  expect shard.is_solved_by(Aim { spot: 236, tilt: -126 })
+}
+
 test "at every aim that a player can take, the flash ends, and no bright ray just vanishes" {
   set_time_limit(10m)
   chosen = puzzles[each(0..puzzles.size)]
