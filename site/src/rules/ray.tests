@@ -30,6 +30,23 @@ test "rays agree with the model next to a corner, at the widest angles and head-
   check_flash(chosen, Aim { spot: each(0, 49, -1), tilt: each(-170, 0, 170) })
 }
 
+// Here a crack is at its thinnest, so this also finds one that the tracer would step over.
+test "a ray that only just misses any corner is turned like any other" {
+  (chosen, gap) = (puzzles[each(0..puzzles.size)], each(0.9e-4, 1.1e-4, 1e-3, 9e-3))
+  for (edge, _) in edges_of(chosen.stone) {
+    step = (edge.to - edge.from).unit() * gap
+    for point in [edge.from + step, edge.to - step] {
+      for degrees in 5..360 by 10 {
+        heading = step.unit().turned(F64(degrees) + 0.3)
+        course = Course { from: point - heading * 5.0, heading }
+        :clear(material) = filling_along(course, 0.0, chosen.stone) else continue
+        light = Light { course, brightness: full_brightness, material }
+        check_ray(follow(light, :green, chosen.stone, chosen.targets), :green, chosen)
+      }
+    }
+  }
+}
+
 test "rays agree with the model on their way to every cup" {
   chosen = puzzles[each(0..puzzles.size)]
   check_flash(chosen, chosen.answer)
@@ -59,7 +76,7 @@ fn check_ray(stretch: Ray, color: Color, chosen: Puzzle) {
   beyond = filling_along(light.course, (first.distance + next) / 2.0, chosen.stone)
   is_at_corner = edges_of(chosen.stone).any(((edge, _)) => {
     (along, aside) = seen_from(light.course, edge.from)
-    (along - first.distance).hypot(aside) < 0.01
+    (along - first.distance).hypot(aside) < 1e-4
   })
 
   match beyond {

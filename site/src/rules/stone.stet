@@ -111,5 +111,5 @@ fn is_corner(shape: Polygon, point: Vector) -> Bool {
 
 // The reach is written out again here, since a wider one would lose bright rays unnoticed.
 spec fn is_by_corner(point: Vector, shape: Polygon) -> Bool {
-  any edge in shape.edges { edge.from.distance_to(point) < 0.01 }
+  any edge in shape.edges { edge.from.distance_to(point) < 1e-4 }
 }
