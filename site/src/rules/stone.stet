@@ -105,8 +105,10 @@ pub fn Stone.has_corner_at(self, point: Vector) -> Bool {
   is_corner(@outline, point) or @parts.any(part => is_corner(part.shape, point))
 }
 
+// A ray looks 1e-5 past an edge for what's beyond it. Much nearer to the tip of a crack than this,
+// it would look right across the crack.
 fn is_corner(shape: Polygon, point: Vector) -> Bool {
-  shape.edges.any(edge => edge.from.distance_to(point) < 0.01)
+  shape.edges.any(edge => edge.from.distance_to(point) < 1e-4)
 }
 
 // The reach is written out again here, since a wider one would lose bright rays unnoticed.
