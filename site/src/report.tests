@@ -47,6 +47,11 @@ test "a ray that leaves late is still said to have gone wide" {
   expect news_after("The Feather", 189, -156, "Indigo") == "right facet, but 7.7° wide"
 }
 
+test "the list says why a glint from the striped facet crossed its cup and didn't light it" {
+  // The glint has 26% of the violet.
+  expect news_after("The Prism", 0, -147, "Violet") == "only glanced off the outside"
+}
+
 test "the other ways to miss each have their own words" {
   // This is 9.54%, which mustn't be rounded up to enough.
   expect news_after("The Peppered Pear", 12, 43, "Violet") == "too faint: 9%, and needs 10%"
