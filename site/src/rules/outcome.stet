@@ -92,6 +92,15 @@ pub fn verdict(flash: Flash, target: Target) -> Verdict {
     result is not (:trapped | :astray)
   }
 
+  // Nobody watches a bright ray of the right color pass over a cup, and is told that none came.
+  spec is_passed_over = any ray in flash.beam(target.color).rays {
+    is_enough(ray.light.brightness)
+      and ray.fate is :escaped
+      and target.distance_along(ray.light.course) is not none
+  }
+
+  claim if is_passed_over { result is not (:trapped | :astray) }
+
   if is_lit(flash, target, flash.end()) { return :lit }
 
   rays = flash.beam(target.color).rays
