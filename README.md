@@ -41,6 +41,7 @@ It's written in Stet, whose pages are experimental, and has been tried only in C
 | came from the wrong facet | A bright ray left by another facet, and crossed the cup. |
 | too faint | The cup caught something, but under a tenth. |
 | 23% left by facet 5, but scattered | Fainter rays that left by the cup's facet add up to at least a tenth. |
+| only glanced off the outside | The glint off the outside of the entry facet was bright, and crossed the cup. |
 | too shallow to escape | Under a tenth left by that facet, and a bright ray was trapped at it. |
 | little or none left | Under a tenth left by that facet. |
 

@@ -20,8 +20,8 @@ pub view Help() {
       </p>
       <p>
         <b>"Cups. "</b>
-        "A cup takes only its own color, from the facet that's striped in that color, and needs "
-        "a tenth of that color's light. Everything else passes over it."
+        "A cup takes only its own color, as it leaves the stone by the facet that's striped in "
+        "that color, and needs a tenth of that color's light. Everything else passes over it."
       </p>
       <p>
         <b>"Facets. "</b>

@@ -37,6 +37,7 @@ fn news_of(target: Target) -> Text {
     :faint => "too faint: {percent(caught)}, and needs {percent(needed_brightness)}"
     :wrong_facet => "came from the wrong facet"
     :scattered(left) => "{percent(left)} left by facet {target.facet + 1}, but scattered"
+    :glanced => "only glanced off the outside"
     :trapped => "too shallow to escape facet {target.facet + 1}"
     :astray => "little or none left by facet {target.facet + 1}"
   }

@@ -77,6 +77,7 @@ pub type Verdict =
   | wrong_facet
   | faint
   | scattered(brightness: Int)
+  | glanced
   | trapped
   | astray
 
@@ -114,6 +115,7 @@ pub fn verdict(flash: Flash, target: Target) -> Verdict {
   left =
     rays.sum(ray => if ray.light.exit_facet == target.facet { ray.light.brightness } else { 0 })
   if left >= needed_brightness { return :scattered(left) }
+  if bright.any(ray => is_glint_over(ray, target)) { return :glanced }
   if bright.any(ray => is_trapped_at(ray, target.facet)) { :trapped } else { :astray }
 }
 
@@ -128,6 +130,13 @@ spec fn is_true_of(said: Verdict, beam: Beam, target: Target) -> Bool {
     is_enough(ray.light.brightness)
       and ray.light.exit_facet is some(facet)
       and facet != target.facet
+      and target.distance_along(ray.light.course) is not none
+  }
+
+  has_glint = any ray in beam.rays {
+    is_enough(ray.light.brightness)
+      and ray.light.exit_facet is none
+      and ray.fate is :escaped
       and target.distance_along(ray.light.course) is not none
   }
 
@@ -147,6 +156,8 @@ spec fn is_true_of(said: Verdict, beam: Beam, target: Target) -> Bool {
     :faint => not is_enough(caught) and any ray in beam.rays { ray.fate is :caught }
     _ if caught > 0 => false
     :scattered(brightness) => brightness == left and is_enough(left)
+    :glanced => not is_enough(left) and has_glint
+    _ if has_glint => false
     :trapped => not is_enough(left) and has_trapped
     :astray => not is_enough(left) and not has_trapped
   }
@@ -165,6 +176,12 @@ fn degrees_wide(ray: Ray, target: Target) -> F64 {
   (heading, toward) = (ray.light.course.heading, target.center - ray.light.course.from)
   to_center = heading.cross(toward).atan2(heading.dot(toward)).abs()
   (to_center - (target_radius / toward.length()).asin()).to_degrees()
+}
+
+// The only light that gets away without leaving by a facet is the glint, which never went in.
+fn is_glint_over(ray: Ray, target: Target) -> Bool {
+  is_glint = ray.fate is :escaped and ray.light.exit_facet is none
+  is_glint and target.distance_along(ray.light.course) is not none
 }
 
 fn is_trapped_at(ray: Ray, facet: Int) -> Bool {
