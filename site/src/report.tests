@@ -105,6 +105,26 @@ test "a color's account starts with all of it moving, and shows what carbon swal
   expect tab.attribute(css(".gauge.green .moving"), "style") == "height: 100%;"
 }
 
+fn prism_account(spot: Int, tilt: Int, color: Str) -> Text {
+  tab = open_tab("/")
+  aim_at(tab, spot, tilt)
+  flash_and_skip(tab)
+  tab.click("Follow {color}")
+  tab.texts(css(".account"))[0]
+}
+
+test "a dark cup's account doesn't show the tenth that would light it" {
+  // It catches 9.986%.
+  expect prism_account(84, -80, "red").contains(" 9.9% caught")
+}
+
+test "an account's figures add up to 100%" {
+  // To the nearest tenth, each of the last three would be rounded up.
+  words = prism_account(0, -170, "violet").split(' ').list()
+  figures = words.filter_map(word => word.strip_suffix("%")?.to_float())
+  expect figures.size == 4 and figures.sum().is_near(100.0, 1e-9)
+}
+
 test "the angles along a crowded path don't cover each other" {
   tab = open_tab("/")
   tab.click("The Sovereign")
