@@ -1,7 +1,7 @@
 // A column for each of the seven colors, which shows where its light is. Pressing one follows it.
 import ./game
-import ./rules/outcome { Tally, tally }
-import ./rules/spectrum { Color, full_brightness }
+import ./rules/outcome { Shares, shares }
+import ./rules/spectrum { Color }
 
 pub view Ledger() {
   <section aria-labelledby="ledger-title">
@@ -26,7 +26,7 @@ pub view Ledger() {
 }
 
 view Gauge(color: Color) {
-  live sums = tally_of(color)
+  live shown = shares_of(color)
 
   <button
     class="plain gauge {color.name}"
@@ -36,27 +36,27 @@ view Gauge(color: Color) {
     on.click={game.toggle_followed(color)}
   >
     <span class="tube" style.color={color.paint}>
-      <i class="lost" style.height="{share(@sums.lost)}%"></i>
-      <i class="escaped" style.height="{share(@sums.escaped)}%"></i>
-      <i class="moving" style.height="{share(@sums.moving)}%"></i>
-      <i class="caught" style.height="{share(@sums.caught)}%"></i>
+      <i class="lost" style.height="{percent(@shown.lost)}%"></i>
+      <i class="escaped" style.height="{percent(@shown.escaped)}%"></i>
+      <i class="moving" style.height="{percent(@shown.moving)}%"></i>
+      <i class="caught" style.height="{percent(@shown.caught)}%"></i>
     </span>
     {color.label.first_bytes(1)}
   </button>
 }
 
-fn tally_of(color: Color) -> Tally {
+fn shares_of(color: Color) -> Shares {
   if game.phase != :aiming and game.fired is some(fired) {
-    return tally(fired.beam(color), game.time)
+    return shares(fired.beam(color), game.time)
   }
 
-  Tally { moving: full_brightness }
+  Shares { moving: 1000 }
 }
 
-fn share(brightness: Int) -> F64 { (F64(brightness) * 100.0 / F64(full_brightness)).round_to(1) }
+fn percent(tenths: Int) -> F64 { F64(tenths) / 10.0 }
 
 fn account_of(color: Color) -> Text {
-  sums = tally_of(color)
-  "{color.label}: {share(sums.moving)}% moving, {share(sums.caught)}% caught, "
-    + "{share(sums.escaped)}% gone off the bench, {share(sums.lost)}% lost in the stone."
+  shown = shares_of(color)
+  "{color.label}: {percent(shown.moving)}% moving, {percent(shown.caught)}% caught, "
+    + "{percent(shown.escaped)}% gone off the bench, {percent(shown.lost)}% lost in the stone."
 }

@@ -38,6 +38,34 @@ pub fn tally(beam: Beam, time: Int) -> Tally {
   sums
 }
 
+// A tally as it's shown, in tenths of a percent.
+pub data Shares { moving: Int = 0, caught: Int = 0, escaped: Int = 0, lost: Int = 0 }
+
+pub fn shares(beam: Beam, time: Int) -> Shares {
+  require time >= 0
+  spec exact = tally(beam, time)
+  claim is_rounded(result.moving, exact.moving) and is_rounded(result.caught, exact.caught)
+  claim is_rounded(result.escaped, exact.escaped) and is_rounded(result.lost, exact.lost)
+
+  // Rounding neither makes light nor loses it, and shows 10% in a cup only if that lights it.
+  claim result.moving + result.caught + result.escaped + result.lost == 1000
+  claim (result.caught >= 100) == is_enough(exact.caught)
+
+  sums = tally(beam, time)
+  Shares {
+    moving: share(sums.moving),
+    caught: share(sums.caught),
+    escaped: share(sums.escaped),
+    lost: share(sums.lost),
+  }
+}
+
+fn share(brightness: Int) -> Int { (brightness * 1000 + full_brightness / 2) / full_brightness }
+
+spec fn is_rounded(shown: Int, brightness: Int) -> Bool {
+  (shown - 1) * full_brightness < 1000 * brightness < (shown + 1) * full_brightness
+}
+
 spec fn caught_by(ray: Ray, time: Int) -> Int {
   if ray.fate is :caught { carried_by(ray, time) } else { 0 }
 }
