@@ -51,16 +51,15 @@ pub fn shares(beam: Beam, time: Int) -> Shares {
   claim result.moving + result.caught + result.escaped + result.lost == 1000
   claim (result.caught >= 100) == is_enough(exact.caught)
 
+  // Each running total is rounded down, starting with the cup's, and the figures are the steps.
   sums = tally(beam, time)
-  Shares {
-    moving: share(sums.moving),
-    caught: share(sums.caught),
-    escaped: share(sums.escaped),
-    lost: share(sums.lost),
-  }
+  caught = share(sums.caught)
+  with_lost = share(sums.caught + sums.lost)
+  stopped = share(sums.caught + sums.lost + sums.escaped)
+  Shares { moving: 1000 - stopped, caught, escaped: stopped - with_lost, lost: with_lost - caught }
 }
 
-fn share(brightness: Int) -> Int { (brightness * 1000 + full_brightness / 2) / full_brightness }
+fn share(brightness: Int) -> Int { brightness * 1000 / full_brightness }
 
 spec fn is_rounded(shown: Int, brightness: Int) -> Bool {
   (shown - 1) * full_brightness < 1000 * brightness < (shown + 1) * full_brightness
