@@ -79,6 +79,19 @@ test "two tabs that solve stones at the same time keep both" {
   expect first.is_visible("2 of 9 stones solved") and second.is_visible("2 of 9 stones solved")
 }
 
+test "watching an old flash again doesn't replace a newer picture from another tab" {
+  (first, second) = (open_tab("/"), open_tab("/"))
+  aim_at(first, 110, -135)
+  flash_and_skip(first)
+  first.click("Close")
+  aim_at(second, 110, -134)
+  flash_and_skip(second)
+  first.type("Time", "5")
+  first.type("Time", "500")
+  second.click("See its picture")
+  expect second.texts(css("dialog p")) == ["One flash, in by facet 3 at -67.0°."]
+}
+
 test "a saved aim that's wrong or unreadable earns no picture" {
   tab = open_tab("/")
   tab.store(:local, "one-flash", `{"aims":{"prism":{"spot":110,"tilt":-135}}}`)
