@@ -92,6 +92,34 @@ test "watching an old flash again doesn't replace a newer picture from another t
   expect second.texts(css("dialog p")) == ["One flash, in by facet 3 at -67.0°."]
 }
 
+type Look = wind_back | wind_on | skip | follow
+
+test "a flash is kept once, however it's looked at afterward, and firing it again keeps it again" {
+  set_time_limit(120s)
+  tab = open_tab("/")
+  aim_at(tab, 110, -135)
+  flash_and_skip(tab)
+  tab.click("Close")
+  own = tab.stored(:local, "one-flash")
+  newer = `{"aims":{"prism":{"spot":110,"tilt":-134}}}`
+  tab.store(:local, "one-flash", newer)
+
+  // Each way of looking follows every other.
+  for look in Look.all.flat_map(first => Look.all.flat_map(second => [first, second])) {
+    match look {
+      :wind_back => tab.type("Time", "5")
+      :wind_on => tab.type("Time", "490")
+      :skip => tab.click("Skip to the end")
+      :follow => tab.click("Follow red")
+    }
+
+    expect tab.stored(:local, "one-flash") == newer
+  }
+
+  flash_and_skip(tab)
+  expect tab.stored(:local, "one-flash") == own
+}
+
 test "a saved aim that's wrong or unreadable earns no picture" {
   tab = open_tab("/")
   tab.store(:local, "one-flash", `{"aims":{"prism":{"spot":110,"tilt":-135}}}`)
