@@ -16,6 +16,9 @@ pub var phase = Phase.aiming
 pub var fired: Flash? = none
 pub var time = 0
 
+// A flash wins only once, so that watching it again can't replace a newer picture.
+var has_won = false
+
 // A color of that flash that the player has picked out.
 pub var followed: Color? = none
 
@@ -86,6 +89,7 @@ task demonstrate {
 fn start_flash() {
   @fired = @aimed
   @time = 0
+  @has_won = false
   @phase = :playing
 }
 
@@ -109,7 +113,8 @@ fn go_to(moment: Int) {
   @time = min(moment, @end)
   newly_lit = @lit.filter(target => not lit_before.has(target))
   for target in newly_lit { sound.ring(target.color) }
-  if @is_all_lit and not newly_lit.is_empty() {
+  if @is_all_lit and not @has_won {
+    @has_won = true
     if not collection.solved.has(@puzzle) { @has_new_picture = true }
     collection.keep(@puzzle, @aim)
   }
