@@ -63,3 +63,11 @@ test "the next stone is the first unsolved one after this, going round from the 
   tab.click("Next stone")
   expect tab.texts(css("h2")) == [next] and tab.count(css("dialog")) == 0
 }
+
+test "the whole picture is in sight when it opens" {
+  tab = open_tab("/")
+  tab.resize(800, 360)
+  aim_at(tab, 110, -135)
+  flash_and_skip(tab)
+  expect tab.bounding_box(css("#picture-0")).y >= 0.0
+}
