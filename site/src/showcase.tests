@@ -64,10 +64,17 @@ test "the next stone is the first unsolved one after this, going round from the 
   expect tab.texts(css("h2")) == [next] and tab.count(css("dialog")) == 0
 }
 
-test "the whole picture is in sight when it opens" {
+test "the whole picture and its buttons are in sight when it opens, on any screen" {
+  set_time_limit(120s)
+  (width, height) = each((800, 360), (568, 320), (320, 568), (1152, 500), (1920, 1080))
   tab = open_tab("/")
-  tab.resize(800, 360)
+  tab.resize(width, height)
   aim_at(tab, 110, -135)
   flash_and_skip(tab)
-  expect tab.bounding_box(css("#picture-0")).y >= 0.0
+  for box in tab.bounding_boxes(css("#picture-0, dialog button")) {
+    expect box.x >= 0.0 and box.x + box.width <= F64(width)
+    expect box.y >= 0.0 and box.y + box.height <= F64(height)
+  }
+
+  expect tab.bounding_box(css("#picture-0")).height > 0.4 * F64(min(width, height))
 }
