@@ -9,7 +9,7 @@
   text-align: center;
 }
 
-.showcase :global(.picture) { display: block; width: 100%; }
+.showcase :global(.picture) { display: block; width: 100%; max-height: calc(100dvh - 11.5rem); }
 .showcase .row { justify-content: center; margin-top: 0.6rem; }
 h2 { margin: 0; color: var(--brass); font: italic 1.6rem var(--font-heading); }
 p { margin: 0; color: var(--muted-foreground); }
