@@ -103,5 +103,10 @@ pub fn Flash.end(self) -> Int {
     every ray in beam.rays { ray.light.start + ray.ticks <= result }
   }
 
+  // It's no later than that, or the list would wait for light that had already stopped.
+  claim any beam in @beams {
+    any ray in beam.rays { ray.light.start + ray.ticks == result }
+  }
+
   @beams.flat_map(beam => beam.rays.map(ray => ray.end())).max() else 0
 }

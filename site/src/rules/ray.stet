@@ -140,8 +140,12 @@ fn fate_at(hit: Hit, light: Light, color: Color, stone: Stone) -> Fate {
 // and the lamp's own ray is coming in.
 pub spec fn comes_from(light: Light, ray: Ray) -> Bool {
   :met(meeting, _, facet) = ray.fate else return false
-  is_reflected = light.material == meeting.from and light.exit_facet is none
+  split = meeting.split(ray.light.brightness)
+  is_reflected = light.brightness == split.reflected
+    and light.material == meeting.from
+    and light.exit_facet is none
   has_passed = meeting.can_escape()
+    and light.brightness == split.passed
     and light.material == meeting.to
     and light.exit_facet == (if ray.light.turns > 0 { facet } else { none })
 
