@@ -12,6 +12,21 @@ It's written in Stet, whose pages are experimental, and has been tried only in C
     stet prove
     stet release        # writes the site to site/dist
 
+## Questions for the owner
+
+The spec doesn't settle these. The figures are from trying all 920,700 aims.
+
+- **Should a glint light a cup?** Light that bounces off the outside of the entry facet never does,
+  even if that's the striped facet.
+- **Should fainter light be followed inside a stone?** It's dropped under 0.5%. Following it to 0.01%
+  lights three more cups, solves no more stones, and draws more rays.
+- **Should a ray that hits a corner go on?** It's lost, which ends 33 bright rays. It could be given
+  to one of the two edges.
+- **Should pictures be kept more safely?** They share one entry in the browser's storage. A killed
+  browser can lose the last minute's, and two tabs that save within milliseconds can lose one. If one
+  aim there is damaged, none shows, and the next win moves the old text to `one-flash.unread`. A record
+  for each stone would mend all three, but players' pictures would have to be moved.
+
 ## Playing
 
 - Drag on the stone to move the entry, and outside it to swing the lamp. The sliders do the same, as
@@ -25,12 +40,12 @@ It's written in Stet, whose pages are experimental, and has been tried only in C
 | Rule | Proved | Only tested |
 |-|-|-|
 | A flash always has seven colors. | Every flash has exactly one beam of each. | That all seven are drawn. |
-| A cup takes only its own color. | A ray is caught exactly when it left by the facet of a cup of its color, and its line is found to meet that cup. A cup is lit exactly when at least a tenth of its own color has been caught. | Finding whether a line meets a cup. |
-| Splitting never adds brightness. | The parts of a split add up to the whole. At every moment, each color's light that's moving, caught, gone or lost adds up to exactly what left the lamp, and each ray counts under its own heading. The rounded figures are each within 0.1%, add up to 100%, and reach 10% caught only when a tenth is. Every ray but the lamp's starts where and when an earlier one met an edge, with one more turn. | The share that's reflected, by Fresnel's equations. |
+| A cup takes only its own color. | A ray is caught exactly when it left by the facet of a cup of its color, and its line is found to meet that cup. A cup is lit exactly when at least a tenth of its own color has been caught. | Finding whether a line meets a cup. That no stone has two cups of one color, which would share what they catch. |
+| Splitting never adds brightness. | The parts of a split add up to the whole. At every moment, each color's light that's moving, caught, gone or lost adds up to exactly what left the lamp, and each ray counts under its own heading. The rounded figures are each within 0.1%, add up to 100%, and reach 10% caught only when a tenth is. Every ray but the lamp's starts where and when an earlier one met an edge, with its share of that split and one more turn. | The share that's reflected, by Fresnel's equations. |
 | A color's angle and the two materials decide whether it escapes. | Some light gets through exactly when one test of the ray's color, its angle and the two materials allows it. Light that's head-on always does, and none leaves a stone for the air at 45° or more. If a ray is trapped, so is any shallower one. | That this test gives the critical angles of Snell's law. Measuring the angle, and the way that each ray then goes. |
 | Those materials are the ones on each side of the edge. | A ray that isn't caught or lost is turned by the nearest edge that its line is found to cross, and is gone only if there's none. The near material is the ray's own. The far one is what's found just beyond that edge: air outside the outline, or else the topmost layer or flaw, or else the stone. Light that passes is then in the far one. | Finding where a line crosses an edge, and whether a point is inside a shape. That "just beyond" never steps over a thin crack. That outlines are convex, so that light on its way to a cup can't meet the stone again. |
 | Light is lost for only three reasons. | A ray is lost exactly when it has under 0.5% of its color and hasn't left the stone, meets an edge within 0.0001 of a corner, or finds carbon beyond it. Light that a facet has let out, with nothing in its way, is never lost. | The same geometry. |
-| A stone is solved only when every cup is lit. | An aim solves a stone exactly when every cup catches a tenth of its color. | That the page says so at the right moment. That every stone can be solved. |
+| A stone is solved only when every cup is lit. | An aim solves a stone exactly when a tenth of every cup's color is caught. | That the page says so at the right moment. That every stone can be solved. |
 | Only an aim that solves a stone earns a picture. | Keeping an aim does nothing unless it solves its stone, and never takes a picture away. A saved aim counts exactly when it solves its stone. | That the page goes by those two rules, and the browser's storage. |
 | A picture shows the full fan of light. | Nothing. | Every ray is read back from the bench, the picture, the tray and the saved file. |
 | The list says why a cup stayed dark. | A finished flash's verdict is "lit" exactly when the cup is. Otherwise it's the first reason below that's true of the cup's color. | The words and figures that are shown, including how many degrees wide. |
@@ -46,7 +61,8 @@ It's written in Stet, whose pages are experimental, and has been tried only in C
 | little or none left | Under a tenth left by that facet. |
 
 The proofs cover site/src/rules/, and only calls that return. That a flash always ends, and never
-panics, is only tested. So is all that the page draws and does, including the two `tested claim`s in
+panics, is only tested, though at every aim on every stone. A ray that turned more than 10,000 times
+would panic. All that the page draws and does is only tested too, including the two `tested claim`s in
 game.stet. The geometry and optics are compared, ray by ray, with a model in rules/ray.tests that
 works in angles. No test listens to the chimes.
 
