@@ -41,7 +41,7 @@ The spec doesn't settle these. The figures are from trying all 920,700 aims.
 |-|-|-|
 | A flash always has seven colors. | Every flash has exactly one beam of each. | That all seven are drawn. |
 | A cup takes only its own color. | A ray is caught exactly when it left by the facet of a cup of its color, and its line is found to meet that cup. A cup is lit exactly when at least a tenth of its own color has been caught. | Finding whether a line meets a cup. That no stone has two cups of one color, which would share what they catch. |
-| Splitting never adds brightness. | The parts of a split add up to the whole. At every moment, each color's light that's moving, caught, gone or lost adds up to exactly what left the lamp, and each ray counts under its own heading. The rounded figures are each within 0.1%, add up to 100%, and reach 10% caught only when a tenth is. Every ray but the lamp's starts where and when an earlier one met an edge, with its share of that split and one more turn. | The share that's reflected, by Fresnel's equations. |
+| Splitting never adds brightness. | The parts of a split add up to the whole. At every moment, each color's light that's moving, caught, gone or lost adds up to exactly what left the lamp, and each ray counts under its own heading. The rounded figures for a color's column are each within 0.1%, add up to 100%, and reach 10% caught only when a tenth is. Every ray but the lamp's starts where and when an earlier one met an edge, with its share of that split and one more turn. | The share that's reflected, by Fresnel's equations. |
 | A color's angle and the two materials decide whether it escapes. | Some light gets through exactly when one test of the ray's color, its angle and the two materials allows it. Light that's head-on always does, and none leaves a stone for the air at 45° or more. If a ray is trapped, so is any shallower one. | That this test gives the critical angles of Snell's law. Measuring the angle, and the way that each ray then goes. |
 | Those materials are the ones on each side of the edge. | A ray that isn't caught or lost is turned by the nearest edge that its line is found to cross, and is gone only if there's none. The near material is the ray's own. The far one is what's found just beyond that edge: air outside the outline, or else the topmost layer or flaw, or else the stone. Light that passes is then in the far one. | Finding where a line crosses an edge, and whether a point is inside a shape. That "just beyond" never steps over a thin crack. That outlines are convex, so that light on its way to a cup can't meet the stone again. |
 | Light is lost for only three reasons. | A ray is lost exactly when it has under 0.5% of its color and hasn't left the stone, meets an edge within 0.0001 of a corner, or finds carbon beyond it. Light that a facet has let out, with nothing in its way, is never lost. | The same geometry. |

@@ -120,7 +120,7 @@ pub fn verdict(flash: Flash, target: Target) -> Verdict {
     result is not (:trapped | :astray)
   }
 
-  // Nobody watches a bright ray of the right color pass over a cup, and is told that none came.
+  // Nobody watches a bright ray go from the stone right over its cup, and is told that none came.
   spec is_passed_over = any ray in flash.beam(target.color).rays {
     is_enough(ray.light.brightness)
       and ray.fate is :escaped
