@@ -12,20 +12,15 @@ It's written in Stet, whose pages are experimental, and has been tried only in C
     stet prove
     stet release        # writes the site to site/dist
 
-## Questions for the owner
+## What the owner has decided
 
-The spec doesn't settle these. The figures are from trying all 920,700 aims.
-
-- **Should a glint light a cup?** Light that bounces off the outside of the entry facet never does,
-  even if that's the striped facet.
-- **Should fainter light be followed inside a stone?** It's dropped under 0.5%. Following it to 0.01%
-  lights three more cups, solves no more stones, and draws more rays.
-- **Should a ray that hits a corner go on?** It's lost, which ends 33 bright rays. It could be given
-  to one of the two edges.
-- **Should pictures be kept more safely?** They share one entry in the browser's storage. A killed
-  browser can lose the last minute's, and two tabs that save within milliseconds can lose one. If one
-  aim there is damaged, none shows, and the next win moves the old text to `one-flash.unread`. A record
-  for each stone would mend all three, but players' pictures would have to be moved.
+- **A glint lights no cup.** That's the light that bounces off the outside of the entry facet, even
+  if it's the striped facet.
+- **Light under 0.5% of its color is dropped inside a stone.**
+- **A ray that hits a corner ends there.**
+- **Dragging Time to the end doesn't open the picture.**
+- **Pictures are to be kept safely.** Nothing that happens to one stone's picture costs a player
+  another's, and neither a killed browser nor a second tab loses one.
 
 ## Playing
 
