@@ -1,4 +1,4 @@
-import test_tabs { css, open_tab, wait }
+import test_tabs { BrowserTab, css, open_blank_tab, open_tab, wait }
 import ./helpers { aim_at, flash_and_skip, lit_cups, readings }
 
 with test_tabs
@@ -141,4 +141,45 @@ test "a collection that a player has already saved keeps all nine pictures" {
       + `"sovereign":{"spot":356,"tilt":72}}}`,
   )
   expect tab.is_visible("9 of 9 stones solved") and tab.count(css(".picture")) == 9
+}
+
+const with_damaged_kite = `{"aims":{"prism":{"spot":110,"tilt":-135},`
+  + `"shard":{"spot":231,"tilt":-135},"kite":{"spot":10,"tilt":999}}}`
+
+fn solve(tab: BrowserTab, stone: Str, spot: Int, tilt: Int) {
+  tab.click(stone)
+  aim_at(tab, spot, tilt)
+  flash_and_skip(tab)
+  if tab.count(css("dialog")) > 0 { tab.click("Close") }
+}
+
+fn caption_of(tab: BrowserTab, stone: Str) -> Text {
+  tab.click(stone)
+  tab.click("See its picture")
+  caption = tab.texts(css("dialog p"))[0]
+  tab.click("Close")
+  caption
+}
+
+test "one damaged aim costs only its own picture, and an old aim doesn't replace a newer one" {
+  tab = open_blank_tab()
+  tab.store(:local, "one-flash", with_damaged_kite)
+  tab.visit("/")
+  expect tab.is_visible("2 of 9 stones solved") and tab.texts(css("h2")) == ["The Kite"]
+  solve(tab, "The Brilliant", 6, -1)
+  tab.reload()
+  expect tab.is_visible("3 of 9 stones solved")
+  solve(tab, "The Prism", 110, -134)
+  tab.reload()
+  expect caption_of(tab, "The Prism") == "One flash, in by facet 3 at -67.0°."
+  expect tab.is_visible("3 of 9 stones solved")
+}
+
+test "pictures come back from a damaged collection that a later win set aside" {
+  tab = open_blank_tab()
+  tab.store(:local, "one-flash.unread", with_damaged_kite)
+  tab.store(:local, "one-flash", `{"aims":{"prism":{"spot":110,"tilt":-134}}}`)
+  tab.visit("/")
+  expect tab.is_visible("2 of 9 stones solved") and tab.count(css("#picture-2")) == 1
+  expect caption_of(tab, "The Prism") == "One flash, in by facet 3 at -67.0°."
 }
