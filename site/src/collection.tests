@@ -1,5 +1,6 @@
 import test_tabs { BrowserTab, css, open_blank_tab, open_tab, wait }
 import ./helpers { aim_at, flash_and_skip, lit_cups, readings }
+import ./rules/puzzles { puzzles }
 
 with test_tabs
 
@@ -182,4 +183,42 @@ test "pictures come back from a damaged collection that a later win set aside" {
   tab.visit("/")
   expect tab.is_visible("2 of 9 stones solved") and tab.count(css("#picture-2")) == 1
   expect caption_of(tab, "The Prism") == "One flash, in by facet 3 at -67.0°."
+}
+
+// Some of one aim's text is lost, and anything may take its place.
+data Damage { start: u8, length: u8, filler: Filler }
+type Filler = nothing | quote | opening | closing | comma | digits | null | other(Text)
+
+fn Damage.done_to(self, text: Str) -> Text {
+  start = @start % text.size
+  filler: Text = match @filler {
+    :nothing => ""
+    :quote => `"`
+    :opening => `{`
+    :closing => `}`
+    :comma => ","
+    :digits => "999"
+    :null => "null"
+    :other(other) => other
+  }
+
+  text.first_bytes(start) + filler + text.bytes[min(start + @length, text.size)..].utf8_lossy()
+}
+
+test "however one aim in an old collection is damaged, every other has its picture" (
+  number: u8,
+  damage: Damage,
+  is_set_aside: Bool,
+) {
+  set_time_limit(120s)
+  (stones, spoiled) = (puzzles[..4], number % 4)
+  var entries = stones.map(it => `"` + it.id + `":` + json.encode(it.answer))
+  entries[spoiled] = damage.done_to(entries[spoiled])
+  tab = open_blank_tab()
+  key = if is_set_aside { "one-flash.unread" } else { "one-flash" }
+  tab.store(:local, key, `{"aims":{` + entries.join(",") + `}}`)
+  tab.visit("/")
+  for i in 0..stones.size {
+    if i != spoiled { expect tab.count(css("#picture-{i + 1}")) == 1 }
+  }
 }
