@@ -3,6 +3,7 @@
 import json { Json }
 import storage
 import ./rules/aim { Aim }
+import ./rules/rescue { good_aims_in }
 import ./rules/puzzle { Puzzle }
 import ./rules/puzzles { puzzles }
 import ./rules/winners { has_winner, keep_if_winner }
@@ -10,12 +11,20 @@ import ./rules/winners { has_winner, keep_if_winner }
 data Collection { aims: Map<Text, Aim> = Map() }
 Collection is Json
 
-live saved = storage.slot("one-flash", Collection {})
+fn read_collection(text: Str) -> Collection? {
+  json.decode_saved<Collection>(text) catch _ { Collection { aims: good_aims_in(text) } }
+}
 
-pub live solved = puzzles.filter(it => has_winner(@saved.value.aims, it))
+live saved = storage.slot("one-flash", Collection {}, from_text: read_collection)
+
+// Earlier versions of the page moved a damaged collection here at the next win.
+live set_aside = storage.slot("one-flash.unread", Collection {}, from_text: read_collection)
+
+pub live solved = puzzles.filter(it => winning_aim(it) is not none)
 
 pub fn winning_aim(chosen: Puzzle) -> Aim? {
-  if @solved.has(chosen) { @saved.value.aims.get(chosen.id) } else { none }
+  newest = try [@saved.value, @set_aside.value].first_where(it => has_winner(it.aims, chosen))
+  newest.aims.get(chosen.id)
 }
 
 pub fn keep(chosen: Puzzle, winner: Aim) {
