@@ -222,3 +222,14 @@ test "however one aim in an old collection is damaged, every other has its pictu
     if i != spoiled { expect tab.count(css("#picture-{i + 1}")) == 1 }
   }
 }
+
+test "a picture that couldn't be saved stays, with its warning, when another tab wins" {
+  first = open_tab("/")
+  first.set_storage_full(true)
+  solve(first, "The Prism", 110, -135)
+  first.set_storage_full(false)
+  solve(open_tab("/"), "The Kite", 10, -35)
+  expect first.is_visible("2 of 9 stones solved")
+  expect first.count(css("#picture-1, #picture-3")) == 2
+  expect first.has_text(css("body"), "Your changes couldn't be saved on this device.")
+}
