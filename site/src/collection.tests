@@ -1,5 +1,7 @@
+import random
 import test_tabs { BrowserTab, css, open_blank_tab, open_tab, wait }
 import ./helpers { aim_at, flash_and_skip, lit_cups, readings }
+import ./rules/aim { Tilt }
 import ./rules/puzzles { puzzles }
 
 with test_tabs
@@ -232,4 +234,59 @@ test "a picture that couldn't be saved stays, with its warning, when another tab
   expect first.is_visible("2 of 9 stones solved")
   expect first.count(css("#picture-1, #picture-3")) == 2
   expect first.has_text(css("body"), "Your changes couldn't be saved on this device.")
+}
+
+// `unsaved_in` is the one tab that knows of a win that hasn't been saved.
+data ModelWin { number: Int, tilt: Int, unsaved_in: Int? }
+
+test "each tab shows each stone's newest picture, whatever tabs win, reload or can't save" {
+  set_time_limit(120s)
+  var dice = random.new(each(0..8))
+  tabs = [open_tab("/"), open_tab("/")]
+
+  // With no sound, this needs no Chromium.
+  tabs[0].click("Sound on")
+  var wins = List<ModelWin>(), is_full = false
+  for _ in 0..30 {
+    at = dice.below(2)
+    wait(1s)
+    match dice.below(8) {
+      0 | 1 => {
+        is_full = not is_full
+        for tab in tabs { tab.set_storage_full(is_full) }
+      }
+      2 => {
+        tabs[at].reload()
+        wins.retain(it => it.unsaved_in != at)
+      }
+      else => {
+        (number, offset) = (dice.below(2), dice.below(3) - 1)
+        answer = puzzles[number].answer
+        solve(tabs[at], puzzles[number].name, answer.spot, answer.tilt + offset)
+        wins.push(ModelWin { number, tilt: answer.tilt + offset, unsaved_in: at })
+
+        // A save that works takes that tab's earlier wins with it.
+        for edit win in wins {
+          if not is_full and win.unsaved_in == at { win.unsaved_in = none }
+        }
+      }
+    }
+
+    for i, tab in tabs {
+      for number in 0..2 {
+        known = wins.filter(it => it.number == number and (it.unsaved_in else i) == i)
+        expect_picture(tab, number, known.last()?.tilt)
+      }
+    }
+  }
+}
+
+// A picture's angle shows in where its seven colors set off from.
+fn expect_picture(tab: BrowserTab, number: Int, tilt: Int?) {
+  (chosen, place) = (puzzles[number], "#picture-{number + 1}")
+  expect tab.count(css(place)) == (if tilt is none { 0 } else { 1 })
+  angle = Tilt(tilt else return)
+  lamp = Aim { ..chosen.answer, tilt: angle }.course(chosen.stone).from
+  start = "{lamp.x.to_fixed(1)},{lamp.y.to_fixed(1)} "
+  expect tab.count(css("{place} polyline[points^='{start}']")) == 7
 }
