@@ -8,7 +8,7 @@ leaves a picture of its fan of light, which is kept in your browser and can be s
 It's written in Stet, whose pages are experimental, and has been tried only in Chromium.
 
     stet run --watch    # serves it at http://127.0.0.1:8080
-    stet test           # needs Chromium
+    stet test           # needs Chromium, and with --scripts also Python 3
     stet prove
     stet release        # writes the site to site/dist
 
@@ -30,6 +30,17 @@ It's written in Stet, whose pages are experimental, and has been tried only in C
 - Wind **Time** back to watch again, or press a color's column to follow that color alone.
 - Stones can be played in any order, and each has three hints. Solving one again replaces its picture.
 
+## How pictures are kept
+
+- Each win is a record of its own in the browser's IndexedDB, and a stone's picture is its newest good
+  win. The win before stays too, and shows if the newest is damaged.
+- A picture that can't be saved stays while its tab is open, with a warning, unless that stone is
+  solved again. It's tried again with that tab's next win, and until then the browser asks before
+  the tab is closed.
+- Collections from earlier versions, under `one-flash` and `one-flash.unread`, are read an aim at a
+  time, and never changed. An aim there shows only if its stone has no newer good one.
+- The page appears once the records have been read, or after three seconds if the browser is silent.
+
 ## The rules, and what's proved
 
 | Rule | Proved | Only tested |
@@ -41,7 +52,8 @@ It's written in Stet, whose pages are experimental, and has been tried only in C
 | Those materials are the ones on each side of the edge. | A ray that isn't caught or lost is turned by the nearest edge that its line is found to cross, and is gone only if there's none. The near material is the ray's own. The far one is what's found just beyond that edge: air outside the outline, or else the topmost layer or flaw, or else the stone. Light that passes is then in the far one. | Finding where a line crosses an edge, and whether a point is inside a shape. That "just beyond" never steps over a thin crack. That outlines are convex, so that light on its way to a cup can't meet the stone again. |
 | Light is lost for only three reasons. | A ray is lost exactly when it has under 0.5% of its color and hasn't left the stone, meets an edge within 0.0001 of a corner, or finds carbon beyond it. Light that a facet has let out, with nothing in its way, is never lost. | The same geometry. |
 | A stone is solved only when every cup is lit. | An aim solves a stone exactly when a tenth of every cup's color is caught. | That the page says so at the right moment. That every stone can be solved. |
-| Only an aim that solves a stone earns a picture. | Keeping an aim does nothing unless it solves its stone, and never takes a picture away. A saved aim counts exactly when it solves its stone. | That the page goes by those two rules, and the browser's storage. |
+| Only an aim that solves a stone earns a picture. | An aim makes a win exactly when it solves its stone. A stone has a picture exactly when one of the wins or old aims that were read for it solves it. | That the page goes by those rules. |
+| No picture costs another, and an old aim never replaces a newer one. | A stone's picture is its newest good win, or else its newest good old aim, whatever else is kept. A new win is newer than every good one that its tab knows of for that stone, short of the year 20,000. A win is marked for removal only if it's of the stone just won, and that has a newer good one. | Reading damaged text. All that's done with the browser's storage, including full storage, tabs that save at once, and a killed browser. |
 | A picture shows the full fan of light. | Nothing. | Every ray is read back from the bench, the picture, the tray and the saved file. |
 | The list says why a cup stayed dark. | A finished flash's verdict is "lit" exactly when the cup is. Otherwise it's the first reason below that's true of the cup's color. | The words and figures that are shown, including how many degrees wide. |
 

@@ -13,6 +13,8 @@ import ./sound { SoundSwitch }
 import ./tray { Tray }
 
 view Page() {
+  if not game.has_opened { return }
+
   <main class="dark" on.keydown={keys.press(event)}>
     <header>
       <h1>"One Flash " <span>"Through a Diamond"</span></h1>

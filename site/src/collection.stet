@@ -3,32 +3,49 @@
 import json { Json }
 import storage
 import ./rules/aim { Aim }
-import ./rules/rescue { good_aims_in }
 import ./rules/puzzle { Puzzle }
 import ./rules/puzzles { puzzles }
-import ./rules/winners { has_winner, keep_if_winner }
+import ./rules/rescue { good_aims_in }
+import ./rules/winners { Win, new_win, pictured_aim }
 
+// Each win has a key of its own. A save that fails is tried again with the tab's next, and under
+// its stone's key it would then overwrite any newer win from another tab.
+live saved = storage.records<Win>("one-flash-wins")
+
+// Earlier versions of the page kept every aim in one text, and set it aside if it was damaged. Both
+// texts are only ever read.
 data Collection { aims: Map<Text, Aim> = Map() }
 Collection is Json
+
+live old_text = storage.slot("one-flash", Collection {}, from_text: read_collection)
+live set_aside = storage.slot("one-flash.unread", Collection {}, from_text: read_collection)
 
 fn read_collection(text: Str) -> Collection? {
   json.decode_saved<Collection>(text) catch _ { Collection { aims: good_aims_in(text) } }
 }
 
-live saved = storage.slot("one-flash", Collection {}, from_text: read_collection)
-
-// Earlier versions of the page moved a damaged collection here at the next win.
-live set_aside = storage.slot("one-flash.unread", Collection {}, from_text: read_collection)
-
+pub live is_loading = @saved.is_loading
 pub live solved = puzzles.filter(it => winning_aim(it) is not none)
 
-pub fn winning_aim(chosen: Puzzle) -> Aim? {
-  newest = try [@saved.value, @set_aside.value].first_where(it => has_winner(it.aims, chosen))
-  newest.aims.get(chosen.id)
-}
+live pictured = Map.of(puzzles, puzzle => {
+  old_aims = [@old_text.value, @set_aside.value].filter_map(it => it.aims.get(puzzle.id))
+  (puzzle.id, pictured_aim(puzzle, @saved.all.values(), old_aims))
+})
+
+pub fn winning_aim(chosen: Puzzle) -> Aim? { try @pictured.get(chosen.id) }
 
 pub fn keep(chosen: Puzzle, winner: Aim) {
-  @saved.change(it => keep_if_winner(edit it.aims, chosen, winner))
+  wins = @saved.all.values()
+  added = new_win(chosen, wins, winner, Clock.now()) else return
+
+  // Full storage still lets a record be removed, so one goes only once a newer is on disk.
+  if @saved.is_saved {
+    for key, win in copy @saved.all {
+      if win.is_outdone(chosen, wins) { @saved.remove(key) }
+    }
+  }
+
+  @saved.set("{chosen.id}-{added.time.ms()}", added)
 }
 
 // Looks from `start` to the last stone, and then from the first.

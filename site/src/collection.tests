@@ -32,11 +32,15 @@ test "one dark cup earns no picture, and doesn't spoil one that was earned" {
   )
   tab = open_tab("/")
   tab.click(stone)
+
+  // If the page tried to save anything, it would now warn that it couldn't.
+  tab.set_storage_full(true)
   aim_at(tab, miss.0, miss.1)
   flash_and_skip(tab)
   expect tab.is_visible(headline) and tab.is_visible("0 of 9 stones solved")
-  expect tab.count(css(".picture")) == 0 and tab.stored(:local, "one-flash") is none
+  expect tab.count(css(".picture")) == 0 and not is_warning(tab)
 
+  tab.set_storage_full(false)
   aim_at(tab, winner.0, winner.1)
   flash_and_skip(tab)
   tab.click("Close")
@@ -103,9 +107,8 @@ test "a flash is kept once, however it's looked at afterward, and firing it agai
   aim_at(tab, 110, -135)
   flash_and_skip(tab)
   tab.click("Close")
-  own = tab.stored(:local, "one-flash")
-  newer = `{"aims":{"prism":{"spot":110,"tilt":-134}}}`
-  tab.store(:local, "one-flash", newer)
+  other = open_tab("/")
+  solve(other, "The Prism", 110, -134)
 
   // Each way of looking follows every other.
   for look in Look.all.flat_map(first => Look.all.flat_map(second => [first, second])) {
@@ -116,11 +119,11 @@ test "a flash is kept once, however it's looked at afterward, and firing it agai
       :follow => tab.click("Follow red")
     }
 
-    expect tab.stored(:local, "one-flash") == newer
+    expect_picture(other, 0, -134)
   }
 
   flash_and_skip(tab)
-  expect tab.stored(:local, "one-flash") == own
+  expect_picture(other, 0, -135)
 }
 
 test "a saved aim that's wrong or unreadable earns no picture" {
@@ -233,7 +236,74 @@ test "a picture that couldn't be saved stays, with its warning, when another tab
   solve(open_tab("/"), "The Kite", 10, -35)
   expect first.is_visible("2 of 9 stones solved")
   expect first.count(css("#picture-1, #picture-3")) == 2
-  expect first.has_text(css("body"), "Your changes couldn't be saved on this device.")
+  expect is_warning(first)
+}
+
+fn is_warning(tab: BrowserTab) -> Bool {
+  tab.has_text(css("body"), "Your changes couldn't be saved on this device.")
+}
+
+test "a win that's saved late doesn't overwrite a newer one from another tab" {
+  (first, second) = (open_tab("/"), open_tab("/"))
+  first.set_storage_full(true)
+  solve(first, "The Prism", 110, -135)
+  first.set_storage_full(false)
+  wait(1s)
+  solve(second, "The Prism", 110, -134)
+  solve(first, "The Kite", 10, -35)
+  second.reload()
+  expect_picture(second, 0, -134)
+}
+
+fn store_win(tab: BrowserTab, key: Str, text: Str) {
+  tab.store_file("one-flash-wins/{key}", text.bytes)
+}
+
+test "a damaged record costs only its own picture, until that stone is solved again" {
+  tab = open_tab("/")
+  time = `"time":"2027-01-08T12:00:00Z"}`
+  store_win(tab, "prism-1", `{"puzzle_id":"prism","aim":{"spot":110,"tilt":-135},` + time)
+  store_win(
+    tab,
+    "kite-1",
+    each(
+      "nonsense",
+      `{"puzzle_id":"kite","aim":{"spot":10,"tilt":999},` + time,
+      `{"puzzle_id":"kite","aim":{"spot":10,"tilt":0},` + time,
+      `{"puzzle_id":"prism","aim":{"spot":10,"tilt":-35},` + time,
+    ),
+  )
+  tab.reload()
+  expect tab.is_visible("1 of 9 stones solved")
+  expect_picture(tab, 0, -135)
+  solve(tab, "The Kite", 10, -35)
+  tab.reload()
+  expect tab.is_visible("2 of 9 stones solved")
+}
+
+test "a win takes the place of its stone's record, even if the clock has been put back" {
+  tab = open_tab("/")
+  later = `{"puzzle_id":"prism","aim":{"spot":110,"tilt":-135},"time":"2999-01-01T00:00:00Z"}`
+  store_win(tab, "prism-1", later)
+  expect_picture(tab, 0, -135)
+  solve(tab, "The Prism", 110, -134)
+  tab.reload()
+  expect_picture(tab, 0, -134)
+
+  // Records don't pile up.
+  solve(tab, "The Prism", 110, -136)
+  expect_picture(tab, 0, -136)
+  expect tab.stored_file("one-flash-wins/prism-1") is none
+}
+
+test "wins that can't be saved don't cost the picture that was" {
+  tab = open_tab("/")
+  solve(tab, "The Prism", 110, -135)
+  tab.set_storage_full(true)
+  for tilt in [-134, -136] { solve(tab, "The Prism", 110, tilt) }
+  expect_picture(tab, 0, -136)
+  tab.reload()
+  expect_picture(tab, 0, -135)
 }
 
 // `unsaved_in` is the one tab that knows of a win that hasn't been saved.

@@ -9,7 +9,9 @@ import ./sound
 
 pub type Phase = aiming | playing | stopped
 
-pub var position = collection.first_unsolved(0) else 0
+// Which stone to open at isn't known until the collection has been read.
+pub var has_opened = false
+pub var position = 0
 pub var phase = Phase.aiming
 
 // The latest flash, and how far it has got. It stays as an afterglow while the next is aimed.
@@ -80,8 +82,13 @@ pub fn fire() {
   start_flash()
 }
 
-// A newcomer is shown one flash, which nearly solves the first stone.
-task demonstrate {
+task open_bench {
+  // A browser that never answers mustn't stop anyone from playing.
+  await race(() => await until not collection.is_loading, () => await sleep(3s))
+  @position = collection.first_unsolved(0) else 0
+  @has_opened = true
+
+  // A newcomer is shown one flash, which nearly solves the first stone.
   is_still = Window.matches_media("(prefers-reduced-motion: reduce)")
   if collection.solved.is_empty() and not is_still { start_flash() }
 }

@@ -2,7 +2,6 @@
 import json
 import ./aim { Aim }
 import ./puzzles { puzzles }
-import ./winners { keep_if_winner }
 
 // Damage to one aim can stop the whole text from being JSON, so each is looked for by its stone's
 // id, and read by itself.
@@ -10,7 +9,7 @@ pub fn good_aims_in(text: Str) -> Map<Text, Aim> {
   var aims = Map<Text, Aim>()
   for puzzle in puzzles {
     for rest in text.split_text("\"{puzzle.id}\"").list()[1..] {
-      if leading_aim(rest) is some(aim) { keep_if_winner(edit aims, puzzle, aim) }
+      if leading_aim(rest) is some(aim) and puzzle.is_solved_by(aim) { aims[puzzle.id] = aim }
     }
   }
 
