@@ -87,3 +87,9 @@ test "a newcomer is shown a flash, unless they've asked for less motion" {
   tab.click("The Kite")
   expect tab.count(css(".coaching")) == 0
 }
+
+test "the first lesson says that the fan is too wide, and which way to lean" {
+  tab = open_tab("/")
+  expect tab.has_text(css("#introduction"), "The fan starts too wide")
+  expect tab.has_text(css("#introduction"), "drag the lamp down, or slide Angle left")
+}
