@@ -126,3 +126,50 @@ test "at every aim that a player can take, the flash ends, and no bright ray jus
     }
   }
 }
+
+// The angle between red and violet as they leave The Prism.
+fn fan_width(aimed: Aim) -> F64 {
+  headings = [Color.red, Color.violet].map(color => {
+    exits = prism.flash(aimed).beam(color).rays.filter(it => it.light.exit_facet == 0)
+    brightest = exits.max_by(it => it.light.brightness) else panic("none of it left")
+    brightest.light.course.heading.degrees()
+  })
+
+  headings[1] - headings[0]
+}
+
+test "the first lesson leads from the first aim to the nearest win" {
+  start = prism.first_aim
+  wins = List
+    .filled_by(2 * max_tilt + 1, i => Aim { ..start, tilt: i - max_tilt })
+    .filter(it => prism.is_solved_by(it))
+  won = wins.min_by(it => (it.tilt - start.tilt).abs()) else panic("leaning doesn't solve it")
+  (lamp_before, lamp_after) = (start.course(prism.stone).from, won.course(prism.stone).from)
+  for words in [
+    if fan_width(won) < fan_width(start) { "too wide" } else { "too narrow" },
+    if won.tilt.abs() > start.tilt.abs() { "further over" } else { "more upright" },
+    if lamp_after.y > lamp_before.y { "lamp down" } else { "lamp up" },
+    if won.tilt < start.tilt { "Angle left" } else { "Angle right" },
+  ] {
+    expect prism.lesson.contains(words)
+  }
+
+  expect fan_width(start).is_near(20.6, 0.05)
+  expect fan_width(Aim { spot: 124, tilt: -104 }).is_near(18.6, 0.05)
+}
+
+test "where a lesson says that light is let through or turned back, the answer's flash agrees" {
+  (chosen, words, color, is_let_through) = each(
+    (shard, "Bank the flash off one", Color.green, false),
+    (kite, "orange just slips out", Color.orange, true),
+    (kite, "indigo is turned back", Color.indigo, false),
+    (brilliant, "comes back up", Color.green, false),
+    (feather, "let the warm colors across", Color.red, true),
+    (feather, "reflect the cool ones", Color.indigo, false),
+    (heart, "gets into it easily", Color.green, true),
+  )
+  rays = chosen.flash(chosen.answer).beam(color).rays
+  inside = rays.first_where(it => it.light.turns == 1 and it.light.material != :air)
+  expect chosen.lesson.contains(words)
+  expect inside?.fate is some(:met(meeting, _, _)) and meeting.can_escape() == is_let_through
+}
