@@ -21,8 +21,8 @@ pub const puzzles: List<Puzzle> = [
 const prism = Puzzle {
   id: "prism",
   name: "The Prism",
-  lesson: "Glass bends violet most and red least. Lean the flash over until the fan is wide "
-    + "enough to reach both cups.",
+  lesson: "Glass bends violet most and red least. The fan starts too wide for the cups. Lean the "
+    + "flash further over to narrow it: drag the lamp down, or slide Angle left.",
   stone: Stone { material: :glass, outline: Polygon([(0, -175), (155, 105), (-155, 105)]) },
   targets: [
     Target { color: :red, facet: 0, center: Vector { x: 304.0, y: 23.0 } },
