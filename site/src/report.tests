@@ -60,6 +60,19 @@ test "the other ways to miss each have their own words" {
   expect news_after("The Brilliant", 0, -170, "Red") == "little or none left by facet 2"
 }
 
+test "a color that never came near its cup is followed to where most of it went" {
+  (stone, spot, tilt, cup, news) = each(
+    ("The Peppered Pear", 280, 20, "Orange", "82% left by facet 3, not 4"),
+    ("The Peppered Pear", 280, 20, "Blue", "88% swallowed by carbon"),
+    ("The Peppered Pear", 280, 20, "Violet", "87% swallowed by carbon"),
+    ("The Doublet", 188, -54, "Violet", "92% lost at a corner"),
+    ("The Feather", 379, 162, "Red", "41% glanced off, and never went in"),
+    ("The Sovereign", 425, 0, "Blue", "72% left by facet 5, not 1"),
+    ("The Sovereign", 425, 0, "Red", "right facet, but 36.6° wide"),
+  )
+  expect news_after(stone, spot, tilt, cup) == news
+}
+
 test "the report doesn't give away a flash that's still going" {
   tab = open_tab("/")
   tab.click("Flash")
