@@ -115,16 +115,40 @@ test "a flash that passes very close to a corner still solves its stone" {
   expect shard.is_solved_by(Aim { spot: 236, tilt: -126 })
 }
 
-test "at every aim that a player can take, the flash ends, and no bright ray just vanishes" {
+// For each stone, this sums up which cups every aim lights. Players' pictures depend on that.
+const lit_checksums = [
+  565_261_195, 649_132_714, 88_460_526, 524_073_309, 224_680_336, 276_977_990, 115_422_790,
+  291_209_644, 446_815_104,
+]
+
+test "at every aim, the flash ends, no bright ray just vanishes, and the same cups light as ever" {
   set_time_limit(10m)
-  chosen = puzzles[each(0..puzzles.size)]
+  number = each(0..puzzles.size)
+  chosen = puzzles[number]
+  var checksum = 0
   for spot in 0..spot_count(chosen.stone) {
     for tilt in -max_tilt..=max_tilt {
-      for beam in chosen.flash(Aim { spot, tilt }).beams {
+      fired = chosen.flash(Aim { spot, tilt })
+      for beam in fired.beams {
         expect beam.rays.all(it => it.length > 0.0 or it.light.brightness < 5_000)
+
+        // The list says that light which gets away by no facet never went in, and that other light
+        // which did leave wasn't lost as well.
+        for it in beam.rays {
+          is_glint = it.light.turns == 1 and it.light.material == :air
+          expect (it.fate is :escaped and it.light.exit_facet is none) == is_glint
+          if it.light.exit_facet is not none { expect it.fate is :caught | :escaped }
+        }
+      }
+
+      end = fired.end()
+      for cup in chosen.targets {
+        checksum = (checksum * 31 + (if is_lit(fired, cup, end) { 2 } else { 1 })) % 1_000_000_007
       }
     }
   }
+
+  expect checksum == lit_checksums[number]
 }
 
 // The angle between red and violet as they leave The Prism.
