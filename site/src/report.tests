@@ -1,6 +1,10 @@
 // The figures for The Prism were worked out from the textbook's formulas.
 import test_tabs { css, open_tab, role }
 import ./helpers { aim_at, flash_and_skip }
+import ./rules/aim { Aim, spot_count }
+import ./rules/ray { Ray }
+import ./rules/puzzles { puzzles }
+import ./rules/stone { Stone }
 
 with test_tabs
 
@@ -71,6 +75,61 @@ test "a color that never came near its cup is followed to where most of it went"
     ("The Sovereign", 425, 0, "Red", "right facet, but 36.6° wide"),
   )
   expect news_after(stone, spot, tilt, cup) == news
+}
+
+// A model of the list's last reason. It goes by where each ray ends, and not by why the tracer says
+// that it did.
+fn largest_share_line(rays: [Ray], stone: Stone, own_facet: Int) -> Text {
+  var lines = List<(Int, Text)>()
+  for facet in 0..stone.outline.edges.size {
+    if facet == own_facet { continue }
+    left = light_of(rays, it => it.light.exit_facet == facet)
+    lines.push((left, "left by facet {facet + 1}, not {own_facet + 1}"))
+  }
+
+  edges = stone.outline.edges + stone.parts.flat_map(part => part.shape.edges)
+  carbon = stone.parts.filter(part => part.filling is :carbon).map(part => part.shape)
+  ended = rays.filter(it => it.length > 0.0 and it.offspring().is_empty())
+  cornered = ended.filter(it => edges.any(edge => edge.from.distance_to(it.end_point()) < 1e-4))
+  swallowed = light_of(ended, it => {
+    beyond = it.light.course.point_at(it.length + 1e-5)
+    not cornered.has(it) and carbon.any(shape => shape.contains(beyond))
+  })
+
+  glint = light_of(rays, it => it.light.turns == 1 and it.light.material == :air)
+  lines.push((swallowed, "swallowed by carbon"))
+  lines.push((light_of(cornered, _ => true), "lost at a corner"))
+  lines.push((glint, "glanced off, and never went in"))
+  (most, words) = lines.sorted_by(line => -line.0)[0]
+  "{most / 10_000}% {words}"
+}
+
+fn light_of(rays: [Ray], is_counted: fn(Ray) -> Bool) -> Int {
+  rays.sum(it => if is_counted(it) { it.light.brightness } else { 0 })
+}
+
+test "all round each stone, a cup with no nearer miss is told its color's largest share" {
+  set_time_limit(120s)
+  nearer = ["lit,", "right facet", "came from", "too faint", "scattered", "only glanced", "shallow"]
+  chosen = puzzles[each(0..puzzles.size)]
+  tab = open_tab("/")
+  tab.click("Sound on")
+  tab.click(chosen.name)
+  var checked = 0
+  for spot in 0..spot_count(chosen.stone) by 29 {
+    tilt = spot * 37 % 341 - 170
+    fired = chosen.flash(Aim { spot, tilt })
+    aim_at(tab, spot, tilt)
+    flash_and_skip(tab)
+    for i, news in tab.texts(css(".verdict span")) {
+      if nearer.any(words => news.contains(words)) { continue }
+      cup = chosen.targets[i]
+      expect news == largest_share_line(fired.beam(cup.color).rays, chosen.stone, cup.facet)
+      checked += 1
+    }
+  }
+
+  expect checked > 0
 }
 
 test "the report doesn't give away a flash that's still going" {
