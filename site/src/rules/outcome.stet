@@ -17,7 +17,7 @@ pub fn tally(beam: Beam, time: Int) -> Tally {
   claim result.escaped
     == beam.rays.sum(ray => if ray.fate is :escaped { carried_by(ray, time) } else { 0 })
   claim result.lost
-    == beam.rays.sum(ray => if ray.fate is :lost { carried_by(ray, time) } else { 0 })
+    == beam.rays.sum(ray => if ray.fate is :lost(_) { carried_by(ray, time) } else { 0 })
 
   var sums = Tally {}
   for at, ray in beam.rays {
@@ -30,7 +30,7 @@ pub fn tally(beam: Beam, time: Int) -> Tally {
       _ if time < ray.end() => sums.moving += brightness
       :caught => sums.caught += brightness
       :escaped => sums.escaped += brightness
-      :lost => sums.lost += brightness
+      :lost(_) => sums.lost += brightness
       :met(_, _, _) => continue
     }
   }

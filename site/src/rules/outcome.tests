@@ -56,7 +56,7 @@ test "a miss is as wide as the least turn that would bring a bright ray to the c
 fn would_reach(fired: Flash, cup: Target, degrees: F64) -> Bool {
   for stretch in fired.beam(cup.color).rays {
     light = stretch.light
-    if light.exit_facet != cup.facet or light.brightness < 100_000 or stretch.fate is :lost {
+    if light.exit_facet != cup.facet or light.brightness < 100_000 or stretch.fate is :lost(_) {
       continue
     }
 

@@ -20,8 +20,10 @@ pub data Light {
   exit_facet: Int? = none,
 }
 
+pub type Loss = faint | corner | carbon
+
 // A ray that meets a facet has a normal there, which points the way that the ray was going.
-pub type Fate = met(meeting: Meeting, normal: Vector, facet: Int?) | caught | escaped | lost
+pub type Fate = met(meeting: Meeting, normal: Vector, facet: Int?) | caught | escaped | lost(Loss)
 
 pub data Ray { light: Light, length: F64, ticks: Int where it >= 0, fate: Fate }
 
@@ -52,15 +54,17 @@ pub spec fn is_caught_fairly(ray: Ray, color: Color, targets: [Target]) -> Bool 
 }
 
 // A ray is lost for just three reasons: it's too faint, or the first thing in its way is a corner
-// or carbon.
+// or carbon. It records which, and carbon's own corners count as corners.
 pub spec fn is_lost_fairly(ray: Ray, stone: Stone) -> Bool {
   course = ray.light.course
-  is_swallowed = ray.fate is not :caught
-    and stone.first_hit(course) is some(hit)
-    and (stone.has_corner_at(course.point_at(hit.distance))
-      or lies_beyond(hit, course, stone) is :carbon)
+  is_going_on = not is_spent(ray.light) and ray.fate is not :caught
+  meets_corner =
+    stone.first_hit(course) is some(hit) and stone.has_corner_at(course.point_at(hit.distance))
+  meets_carbon = stone.first_hit(course) is some(hit) and lies_beyond(hit, course, stone) is :carbon
 
-  (ray.fate is :lost) == (is_spent(ray.light) or is_swallowed)
+  (ray.fate is :lost(:faint)) == is_spent(ray.light)
+    and (ray.fate is :lost(:corner)) == (is_going_on and meets_corner)
+    and (ray.fate is :lost(:carbon)) == (is_going_on and meets_carbon and not meets_corner)
 }
 
 // Any other ray is turned by the first edge in its way, according to its color, its angle, its own
@@ -77,7 +81,7 @@ pub spec fn is_turned_fairly(ray: Ray, color: Color, stone: Stone) -> Bool {
       and meeting.from == ray.light.material
       and lies_beyond(hit, course, stone) == :clear(meeting.to)
     :escaped => stone.first_hit(course) is none
-    :caught | :lost => true
+    :caught | :lost(_) => true
   }
 }
 
@@ -108,7 +112,7 @@ pub fn follow(light: Light, color: Color, stone: Stone, targets: [Target]) -> Ra
 }
 
 fn next_stop(light: Light, color: Color, stone: Stone, targets: [Target]) -> (F64, Fate) {
-  if light.exit_facet is none and light.brightness < faintest { return (0.0, :lost) }
+  if light.exit_facet is none and light.brightness < faintest { return (0.0, :lost(:faint)) }
 
   // Outlines are convex, so nothing is in the way of light that has left by a facet.
   for target in targets {
@@ -127,10 +131,10 @@ fn fate_at(hit: Hit, light: Light, color: Color, stone: Stone) -> Fate {
   (point, heading) = (light.course.point_at(hit.distance), light.course.heading)
 
   // A corner has no one angle to turn light by.
-  if stone.has_corner_at(point) { return :lost }
+  if stone.has_corner_at(point) { return :lost(:corner) }
 
   normal = hit.edge.normal() * hit.edge.normal().dot(heading).sign()
-  :clear(beyond) = stone.filling_at(point + normal * 1e-5) else return :lost
+  :clear(beyond) = stone.filling_at(point + normal * 1e-5) else return :lost(:carbon)
   sine = to_sine(heading.cross(normal))
   :met(Meeting { color, from: light.material, to: beyond, sine }, normal, hit.facet)
 }

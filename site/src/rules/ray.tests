@@ -11,7 +11,7 @@ test "a ray is lost under 0.5% of its color and not before, however often it has
   (brightness, turns) = (each(4_999, 5_000, 1_000_000), each(0, 40, 41, 5_000))
   course = Course { from: Vector {}, heading: Vector { x: 1.0 } }
   light = Light { course, brightness, turns, material: :glass }
-  expect (follow(light, :red, block(:glass), []).fate is :lost) == (brightness == 4_999)
+  expect (follow(light, :red, block(:glass), []).fate is :lost(_)) == (brightness == 4_999)
 }
 
 test "rays agree with the model all round each stone" {
@@ -62,7 +62,7 @@ fn check_ray(stretch: Ray, color: Color, chosen: Puzzle) {
   light = stretch.light
   expect F64(stretch.ticks).is_near(stretch.length * 1000.0 * index_of(light.material, color), 0.51)
   if light.brightness < 5_000 and light.exit_facet is none {
-    expect stretch.fate is :lost and stretch.length == 0.0
+    expect stretch.fate is :lost(:faint) and stretch.length == 0.0
     return
   }
 
@@ -80,8 +80,9 @@ fn check_ray(stretch: Ray, color: Color, chosen: Puzzle) {
   })
 
   match beyond {
-    :clear(far) if not is_at_corner => check_split(stretch, color, first, far)
-    else => { expect stretch.fate is :lost }
+    _ if is_at_corner => { expect stretch.fate is :lost(:corner) }
+    :carbon => { expect stretch.fate is :lost(:carbon) }
+    :clear(far) => check_split(stretch, color, first, far)
   }
 }
 
