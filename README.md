@@ -50,12 +50,12 @@ It's written in Stet, whose pages are experimental, and has been tried only in C
 | Splitting never adds brightness. | The parts of a split add up to the whole. At every moment, each color's light that's moving, caught, gone or lost adds up to exactly what left the lamp, and each ray counts under its own heading. The rounded figures for a color's column are each within 0.1%, add up to 100%, and reach 10% caught only when a tenth is. Every ray but the lamp's starts where and when an earlier one met an edge, with its share of that split and one more turn. | The share that's reflected, by Fresnel's equations. |
 | A color's angle and the two materials decide whether it escapes. | Some light gets through exactly when one test of the ray's color, its angle and the two materials allows it. Light that's head-on always does, and none leaves a stone for the air at 45° or more. If a ray is trapped, so is any shallower one. | That this test gives the critical angles of Snell's law. Measuring the angle, and the way that each ray then goes. |
 | Those materials are the ones on each side of the edge. | A ray that isn't caught or lost is turned by the nearest edge that its line is found to cross, and is gone only if there's none. The near material is the ray's own. The far one is what's found just beyond that edge: air outside the outline, or else the topmost layer or flaw, or else the stone. Light that passes is then in the far one. | Finding where a line crosses an edge, and whether a point is inside a shape. That "just beyond" never steps over a thin crack. That outlines are convex, so that light on its way to a cup can't meet the stone again. |
-| Light is lost for only three reasons. | A ray is lost exactly when it has under 0.5% of its color and hasn't left the stone, meets an edge within 0.0001 of a corner, or finds carbon beyond it. Light that a facet has let out, with nothing in its way, is never lost. | The same geometry. |
-| A stone is solved only when every cup is lit. | An aim solves a stone exactly when a tenth of every cup's color is caught. | That the page says so at the right moment. That every stone can be solved. |
+| Light is lost for only three reasons. | A ray is lost exactly when it has under 0.5% of its color and hasn't left the stone, meets an edge within 0.0001 of a corner, or finds carbon beyond it, and it records the first of those that's true. Light that a facet has let out, with nothing in its way, is never lost. | The same geometry. |
+| A stone is solved only when every cup is lit. | An aim solves a stone exactly when a tenth of every cup's color is caught. | That the page says so at the right moment. That every stone can be solved. That every aim lights the cups that it always has, by a checksum. |
 | Only an aim that solves a stone earns a picture. | An aim makes a win exactly when it solves its stone. A stone has a picture exactly when one of the wins or old aims that were read for it solves it. | That the page goes by those rules. |
 | No picture costs another, and an old aim never replaces a newer one. | A stone's picture is its newest good win, or else its newest good old aim, whatever else is kept. A new win is newer than every good one that its tab knows of for that stone, short of the year 20,000. A win is marked for removal only if it's of the stone just won, and that has a newer good one. | Reading damaged text. All that's done with the browser's storage, including full storage, tabs that save at once, and a killed browser. |
 | A picture shows the full fan of light. | Nothing. | Every ray is read back from the bench, the picture, the tray and the saved file. |
-| The list says why a cup stayed dark. | A finished flash's verdict is "lit" exactly when the cup is. Otherwise it's the first reason below that's true of the cup's color. | The words and figures that are shown, including how many degrees wide. |
+| The list says why a cup stayed dark. | A finished flash's verdict is "lit" exactly when the cup is. Otherwise it's the first reason below that's true of the cup's color, or else a share that no other beats, with its exact size. | The words and figures that are shown, including how many degrees wide. Which rays count toward each share, and that only the glint gets away by no facet. |
 
 | The list says | When |
 |-|-|
@@ -65,7 +65,17 @@ It's written in Stet, whose pages are experimental, and has been tried only in C
 | 23% left by facet 5, but scattered | Fainter rays that left by the cup's facet add up to at least a tenth. |
 | only glanced off the outside | The glint off the outside of the entry facet was bright, and crossed the cup. |
 | too shallow to escape | Under a tenth left by that facet, and a bright ray was trapped at it. |
-| little or none left | Under a tenth left by that facet. |
+
+If none of those is true, under a tenth left by the cup's facet, and the list names the largest of
+these shares of the cup's color. They're compared exactly, and shown rounded down. A tie goes to the
+earlier line, and then the lower facet. Light that was dropped for being faint is in none of them.
+
+| The list says | The share |
+|-|-|
+| 82% left by facet 3, not 4 | All that left by any one other facet. |
+| 88% swallowed by carbon | All that carbon took. |
+| 92% lost at a corner | All that corners took, including carbon's corners. |
+| 41% glanced off, and never went in | The glint. |
 
 The proofs cover site/src/rules/, and only calls that return. That a flash always ends, and never
 panics, is only tested, though at every aim on every stone. A ray that turned more than 10,000 times

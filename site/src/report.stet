@@ -1,6 +1,7 @@
 // What the latest flash did for each target.
 import ./game
 import ./rules/outcome { tally, verdict }
+import ./rules/sinks { Sink }
 import ./rules/spectrum { full_brightness }
 import ./rules/target { Target, needed_brightness }
 
@@ -39,7 +40,16 @@ fn news_of(target: Target) -> Text {
     :scattered(left) => "{percent(left)} left by facet {target.facet + 1}, but scattered"
     :glanced => "only glanced off the outside"
     :trapped => "too shallow to escape facet {target.facet + 1}"
-    :astray => "little or none left by facet {target.facet + 1}"
+    :astray(sink, brightness) => "{percent(brightness)} {words_for(sink, target)}"
+  }
+}
+
+fn words_for(sink: Sink, target: Target) -> Text {
+  match sink {
+    :facet(other) => "left by facet {other + 1}, not {target.facet + 1}"
+    :carbon => "swallowed by carbon"
+    :corners => "lost at a corner"
+    :glint => "glanced off, and never went in"
   }
 }
 

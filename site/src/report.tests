@@ -61,7 +61,7 @@ test "the other ways to miss each have their own words" {
   expect news_after("The Peppered Pear", 12, 43, "Violet") == "too faint: 9%, and needs 10%"
   expect news_after("The Kite", 0, -1, "Indigo") == "too faint: <1%, and needs 10%"
   expect news_after("The Shard", 194, 112, "Red") == "came from the wrong facet"
-  expect news_after("The Brilliant", 0, -170, "Red") == "little or none left by facet 2"
+  expect news_after("The Brilliant", 0, -170, "Red") == "62% glanced off, and never went in"
 }
 
 test "a color that never came near its cup is followed to where most of it went" {
@@ -116,7 +116,7 @@ test "all round each stone, a cup with no nearer miss is told its color's larges
   tab.click("Sound on")
   tab.click(chosen.name)
   var checked = 0
-  for spot in 0..spot_count(chosen.stone) by 29 {
+  for spot in 0..spot_count(chosen.stone) by 13 {
     tilt = spot * 37 % 341 - 170
     fired = chosen.flash(Aim { spot, tilt })
     aim_at(tab, spot, tilt)

@@ -1,6 +1,7 @@
 // What a flash has done so far, and why it missed a target.
 import ./flash { Beam, Flash, held_by }
 import ./ray { Ray }
+import ./sinks { Sink, is_largest, largest_sink }
 import ./spectrum { full_brightness }
 import ./target { Target, needed_brightness, target_radius }
 
@@ -106,7 +107,7 @@ pub type Verdict =
   | scattered(brightness: Int)
   | glanced
   | trapped
-  | astray
+  | astray(sink: Sink, brightness: Int)
 
 // If a target stays dark, this is the nearest that its color came to lighting it.
 pub fn verdict(flash: Flash, target: Target) -> Verdict {
@@ -117,7 +118,7 @@ pub fn verdict(flash: Flash, target: Target) -> Verdict {
 
   // Nobody is sent looking for another way out when enough light already takes the right one.
   claim if is_enough(left_in_all(flash.beam(target.color), target.facet)) {
-    result is not (:trapped | :astray)
+    result is not (:trapped | :astray(_, _))
   }
 
   // Nobody watches a bright ray go from the stone right over its cup, and is told that none came.
@@ -127,7 +128,7 @@ pub fn verdict(flash: Flash, target: Target) -> Verdict {
       and target.distance_along(ray.light.course) is not none
   }
 
-  claim if is_passed_over { result is not (:trapped | :astray) }
+  claim if is_passed_over { result is not (:trapped | :astray(_, _)) }
 
   if is_lit(flash, target, flash.end()) { return :lit }
 
@@ -143,7 +144,9 @@ pub fn verdict(flash: Flash, target: Target) -> Verdict {
     rays.sum(ray => if ray.light.exit_facet == target.facet { ray.light.brightness } else { 0 })
   if left >= needed_brightness { return :scattered(left) }
   if bright.any(ray => is_glint_over(ray, target)) { return :glanced }
-  if bright.any(ray => is_trapped_at(ray, target.facet)) { :trapped } else { :astray }
+  if bright.any(ray => is_trapped_at(ray, target.facet)) { return :trapped }
+  sink = largest_sink(rays, target.facet)
+  :astray(sink, sink.share(rays))
 }
 
 // What each verdict says that the light did. Each also denies the nearer misses above it.
@@ -186,7 +189,10 @@ spec fn is_true_of(said: Verdict, beam: Beam, target: Target) -> Bool {
     :glanced => not is_enough(left) and has_glint
     _ if has_glint => false
     :trapped => not is_enough(left) and has_trapped
-    :astray => not is_enough(left) and not has_trapped
+    :astray(sink, brightness) => not is_enough(left)
+      and not has_trapped
+      and is_largest(sink, beam.rays, target.facet)
+      and brightness == sink.share(beam.rays)
   }
 }
 
@@ -205,10 +211,8 @@ fn degrees_wide(ray: Ray, target: Target) -> F64 {
   (to_center - (target_radius / toward.length()).asin()).to_degrees()
 }
 
-// The only light that gets away without leaving by a facet is the glint, which never went in.
 fn is_glint_over(ray: Ray, target: Target) -> Bool {
-  is_glint = ray.fate is :escaped and ray.light.exit_facet is none
-  is_glint and target.distance_along(ray.light.course) is not none
+  Sink.glint.takes(ray) and target.distance_along(ray.light.course) is not none
 }
 
 fn is_trapped_at(ray: Ray, facet: Int) -> Bool {

@@ -26,7 +26,7 @@ test "the tally follows the light" {
 test "each way to miss has its own verdict" {
   expect verdict_for(head_on, 2, 0.0, 200.0) == :lit
   expect verdict_for(head_on, 1, 0.0, 200.0) == :wrong_facet
-  expect verdict_for(head_on, 1, 200.0, 0.0) == :astray
+  expect verdict_for(head_on, 1, 200.0, 0.0) is :astray(:facet(2), left) and left / 10_000 == 89
   expect verdict_for(Aim { spot: 45, tilt: -90 }, 1, 200.0, 0.0) == :trapped
 
   // Only 5% comes back out of the top.
