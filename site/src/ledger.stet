@@ -3,6 +3,13 @@ import ./game
 import ./rules/outcome { Shares, shares }
 import ./rules/spectrum { Color }
 
+// A column holds all of its color's light from when a flash is fired, and none while one is aimed.
+tested claim every color in Color.all {
+  shown = shares_of(color)
+  shown.moving + shown.caught + shown.escaped + shown.lost
+    == (if game.phase == :aiming { 0 } else { 1000 })
+}
+
 pub view Ledger() {
   <section aria-labelledby="ledger-title">
     <h3 id="ledger-title" class="eyebrow">"Where the light is"</h3>
