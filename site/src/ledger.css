@@ -25,6 +25,7 @@ section {
   height: 3.6rem;
   overflow: hidden;
   border-radius: 0.2rem;
+  outline: 1px solid color-mix(in srgb, currentColor 55%, #0000);
 }
 
 .tube i { display: block; }

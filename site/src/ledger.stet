@@ -57,7 +57,7 @@ fn shares_of(color: Color) -> Shares {
     return shares(fired.beam(color), game.time)
   }
 
-  Shares { moving: 1000 }
+  Shares {}
 }
 
 fn percent(tenths: Int) -> F64 { F64(tenths) / 10.0 }
