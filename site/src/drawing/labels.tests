@@ -1,5 +1,6 @@
 import test_tabs { BoundingBox, BrowserTab, css, open_tab }
-import ../helpers { flash_and_skip }
+import ../helpers { aim_at, flash_and_skip }
+import ../rules/aim { Aim, spot_count }
 import ../rules/puzzles { puzzles }
 
 with test_tabs
@@ -54,4 +55,68 @@ fn gap_between(box: BoundingBox, point: Vector) -> F64 {
     x: point.x.clamp(box.x, box.x + box.width),
     y: point.y.clamp(box.y, box.y + box.height),
   })
+}
+
+fn middle_of(box: BoundingBox) -> Vector {
+  Vector { x: box.x + box.width / 2.0, y: box.y + box.height / 2.0 }
+}
+
+test "on any screen, each number is large, by its own facet, and clear of the ring and the flaws" {
+  set_time_limit(120s)
+  (width, height) = each((390, 800), (820, 1100), (1152, 720), (1280, 672), (1920, 1080))
+  tab = open_tab("/")
+  tab.resize(width, height)
+  for chosen in puzzles {
+    tab.click(chosen.name)
+    (gem, edges) = (chosen.stone, chosen.stone.outline.edges)
+    expect tab.texts(css(".facet-number")) == List.filled_by(edges.size, i => "{i + 1}")
+    expect tab.bounding_boxes(css(".facet-number")).all(box => box.height >= 15.0)
+
+    (numbers, badges) = (boxes_on_bench(tab, ".facet-number"), boxes_on_bench(tab, ".badge"))
+    entries = List.filled_by(spot_count(gem), spot => Aim { spot, tilt: 0 })
+    for facet, badge in badges {
+      (middle, radius) = (middle_of(badge), badge.width / 2.0)
+      expect middle_of(numbers[facet]).distance_to(middle) < 2.0
+      expect numbers[facet].height < 2.1 * radius
+
+      // The ring's radius is 11.
+      nearest = entries.min_by(it => it.entry(gem).distance_to(middle)) else panic("no spots")
+      expect nearest.facet(gem) == facet and nearest.entry(gem).distance_to(middle) > radius + 11.0
+      expect badges[..facet].all(other => middle_of(other).distance_to(middle) > 2.0 * radius)
+      for edge in gem.parts.flat_map(part => part.shape.edges) {
+        for step in 0..50 {
+          expect edge.point_at(F64(step) / 50.0).distance_to(middle) > radius
+        }
+      }
+    }
+  }
+}
+
+test "nothing is drawn over the numbers, and they hide no angle, before, in or after a flash" {
+  set_time_limit(120s)
+  (width, height) = each((390, 800), (1280, 800))
+  tab = open_tab("/")
+  tab.resize(width, height)
+  for chosen in puzzles {
+    tab.click(chosen.name)
+    tab.click("Hint")
+    aim_at(tab, chosen.answer.spot, chosen.answer.tilt + 9)
+    expect_numbers_on_top(tab, chosen.stone)
+    tab.click("Flash")
+    tab.click("Follow indigo")
+    for time in ["100", "500"] {
+      tab.type("Time", time)
+      expect_numbers_on_top(tab, chosen.stone)
+    }
+
+    badges = tab.bounding_boxes(css(".badge"))
+    for angle in tab.bounding_boxes(css(".angle")) {
+      expect not badges.any(badge => badge.overlaps(angle))
+    }
+  }
+}
+
+fn expect_numbers_on_top(tab: BrowserTab, gem: Stone) {
+  expect tab.count(css("#bench > .badge + .facet-number")) == gem.outline.edges.size
+  expect tab.count(css("#bench > .badge ~ :not(.badge, .facet-number)")) == 0
 }
