@@ -33,7 +33,7 @@ test "stripes on one facet don't hide each other, and facets are numbered as the
   tab = open_tab("/")
   expect tab.attribute(css(".stripe[stroke='#c457ff']"), "points") == "9.6,-180.3 164.6,99.7"
   expect tab.texts(css(".facet-number")) == ["1", "2", "3"]
-  expect tab.attribute(css(".facet-number", text: "2"), "y") == "92"
+  expect tab.attribute(css(".facet-number", text: "2"), "y") == "74"
 }
 
 test "the keys aim and fire, but not behind the help" {

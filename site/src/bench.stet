@@ -63,7 +63,6 @@ pub view Bench() {
     <Rail/>
     if game.position == 0 and collection.solved.is_empty() { <Coaching/> }
     <Gem stone={@stone}/>
-    <FacetNumbers stone={@stone}/>
     <Stripes stone={@stone} targets={game.puzzle.targets}/>
     if game.fired is some(fired) {
       <g class="light" class.afterglow={game.phase == :aiming}>
@@ -77,7 +76,10 @@ pub view Bench() {
     if hints.latest is some(hint) { <HintMarks puzzle={game.puzzle} hint={hint}/> }
     <Lamp stone={@stone} aim={game.aim}/>
     if game.fired is some(fired) and game.followed is some(color) {
-      <Angles beam={fired.beam(color)} time={game.time}/>
+      <Angles stone={@stone} beam={fired.beam(color)} time={game.time}/>
     }
+
+    // These come last, so that nothing is drawn over them.
+    <FacetNumbers stone={@stone}/>
   </svg>
 }

@@ -6,7 +6,8 @@ text {
 }
 
 .coaching text { fill: var(--brass); font: italic 25px var(--font-heading); }
-.facet-number { fill: #dbe6ff; opacity: 0.6; }
+.badge { fill: #060710; stroke: #7f8bb0; pointer-events: none; }
+.facet-number { fill: #fff; font-size: 30px; font-weight: 600; }
 
 .angle {
   fill: #fff;
@@ -18,4 +19,10 @@ text {
 
 @media (max-width: 32rem) {
   text { font-size: 21px; }
+}
+
+/* Only here is the bench large enough for smaller numbers. */
+@media (min-width: 80rem) and (min-height: 42rem) {
+  .badge { r: 13px; }
+  .facet-number { font-size: 20px; }
 }

@@ -23,6 +23,11 @@ pub data Edge { from: Vector, to: Vector }
 
 pub fn Edge.point_at(self, share: F64) -> Vector { @from + (@to - @from) * share }
 
+pub fn Edge.distance_to(self, point: Vector) -> F64 {
+  along = @to - @from
+  @point_at(((point - @from).dot(along) / along.dot(along)).clamp(0.0, 1.0)).distance_to(point)
+}
+
 // This points out of a polygon whose corners go clockwise.
 pub fn Edge.normal(self) -> Vector { Vector { x: @to.y - @from.y, y: @from.x - @to.x }.unit() }
 
