@@ -10,7 +10,10 @@ import ./report { Report }
 import ./rules/puzzles { puzzles }
 import ./showcase { Showcase }
 import ./sound { SoundSwitch }
+import ./speaker { Speaker, WebAudio }
 import ./tray { Tray }
+
+with Speaker = WebAudio {}
 
 view Page() {
   if not game.has_opened { return }

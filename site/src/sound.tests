@@ -1,0 +1,66 @@
+import test_tabs { open_tab }
+import ./helpers { aim_at, flash_and_skip, lit_cups }
+
+shared type FakeSpeaker { is_awake: Bool = false, heard: List<F64> = [] }
+
+FakeSpeaker is Speaker {
+  fn wake(edit self) { @is_awake = true }
+
+  fn chime(edit self, hertz: F64) {
+    if @is_awake { @heard.push(hertz) }
+  }
+}
+
+with test_tabs, Speaker = FakeSpeaker {}
+
+const scale = [
+  ("R", 523.25),
+  ("O", 587.33),
+  ("Y", 659.25),
+  ("G", 783.99),
+  ("B", 880.0),
+  ("I", 1046.5),
+  ("V", 1174.66),
+]
+
+test "The Prism rings two notes, and red's is the lower" {
+  tab = open_tab("/")
+  flash_and_skip(tab)
+  expect lit_cups(tab) == ["R"] and Speaker.heard == [523.25]
+  aim_at(tab, 110, -135)
+  flash_and_skip(tab)
+  expect Speaker.heard[1..] == [523.25, 1174.66]
+}
+
+test "each cup rings once as it lights, from red lowest to violet highest" {
+  set_time_limit(120s)
+  tab = open_tab("/")
+  tab.click("The Sovereign")
+  aim_at(tab, 356, 72)
+  tab.click("Flash")
+  for time in 0..=500 by 10 {
+    tab.type("Time", "{time}")
+    lit = lit_cups(tab)
+    due = scale.filter(note => lit.has(note.0)).map(note => note.1)
+    expect Speaker.heard.size == due.size and due.all(hertz => Speaker.heard.has(hertz))
+  }
+
+  expect Speaker.heard.size == 7
+}
+
+test "with Sound off, a flash doesn't even wake the speaker" {
+  tab = open_tab("/")
+  tab.click("Sound on")
+  aim_at(tab, 110, -135)
+  flash_and_skip(tab)
+  expect lit_cups(tab) == ["R", "V"] and not Speaker.is_awake and Speaker.heard.is_empty()
+}
+
+test "nothing rings once Sound is turned off, though the speaker is awake" {
+  tab = open_tab("/")
+  aim_at(tab, 110, -135)
+  tab.click("Flash")
+  tab.click("Sound on")
+  tab.click("Skip to the end")
+  expect lit_cups(tab) == ["R", "V"] and Speaker.is_awake and Speaker.heard.is_empty()
+}
