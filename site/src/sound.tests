@@ -64,3 +64,13 @@ test "nothing rings once Sound is turned off, though the speaker is awake" {
   tab.click("Skip to the end")
   expect lit_cups(tab) == ["R", "V"] and Speaker.is_awake and Speaker.heard.is_empty()
 }
+
+test "cups ring if Sound is turned on in mid-flash" {
+  tab = open_tab("/")
+  tab.click("Sound on")
+  aim_at(tab, 110, -135)
+  tab.click("Flash")
+  tab.click("Sound off")
+  tab.click("Skip to the end")
+  expect Speaker.heard == [523.25, 1174.66]
+}
