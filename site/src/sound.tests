@@ -74,3 +74,26 @@ test "cups ring if Sound is turned on in mid-flash" {
   tab.click("Skip to the end")
   expect Speaker.heard == [523.25, 1174.66]
 }
+
+type Press = flash | switch | skip
+
+test "whatever has been pressed, a cup that lights rings exactly when Sound is on" {
+  set_time_limit(120s)
+  tab = open_tab("/")
+  aim_at(tab, 124, -100)
+  var has_sound = true
+  for press in [each(Press.all), each(Press.all), each(Press.all), Press.skip] {
+    (was_lit, notes_before) = (lit_cups(tab).size, Speaker.heard.size)
+    match press {
+      :flash => tab.click("Flash")
+      :skip => if tab.is_enabled("Skip to the end") { tab.click("Skip to the end") }
+      :switch => {
+        tab.click(if has_sound { "Sound on" } else { "Sound off" })
+        has_sound = not has_sound
+      }
+    }
+
+    newly_lit = max(0, lit_cups(tab).size - was_lit)
+    expect Speaker.heard.size - notes_before == (if has_sound { newly_lit } else { 0 })
+  }
+}
