@@ -19,8 +19,13 @@ pub fn ring(color: Color) {
   Speaker.chime(notes[Int(color)])
 }
 
+fn toggle() {
+  @is_on.set(not @is_on.value)
+  prepare()
+}
+
 pub view SoundSwitch() {
-  <button class="small ghost" on.click={@is_on.set(not @is_on.value)}>
+  <button class="small ghost" on.click={toggle()}>
     if @is_on.value {
       <Icon name={icons.volume_2}/>"Sound on"
     } else {
