@@ -27,7 +27,10 @@ It's written in Stet, whose pages are experimental, and has been tried only in C
 - Drag on the stone to move the entry, and outside it to swing the lamp. The sliders do the same, as
   do the keys A and D, and S and W. Thin lines show how the brightest light will begin.
 - Press **Flash**, or F. If a cup stays dark, the list beside the bench says why.
-- Wind **Time** back to watch again, or press a color's column to follow that color alone.
+- Wind **Time** back to watch again, or press a color's column to follow that color alone. The
+  columns are empty while you aim.
+- With Sound on, each cup rings as it lights, red lowest and violet highest. The opening flash is
+  silent, since a browser allows no sound before a click. A note that has begun fades out by itself.
 - Stones can be played in any order, and each has three hints. Solving one again replaces its picture.
 
 ## How pictures are kept
@@ -79,9 +82,15 @@ earlier line, and then the lower facet. Light that was dropped for being faint i
 
 The proofs cover site/src/rules/, and only calls that return. That a flash always ends, and never
 panics, is only tested, though at every aim on every stone. A ray that turned more than 10,000 times
-would panic. All that the page draws and does is only tested too, including the two `tested claim`s in
-game.stet. The geometry and optics are compared, ray by ray, with a model in rules/ray.tests that
-works in angles. No test listens to the chimes.
+would panic. All that the page draws and does is only tested too, including the three `tested claim`s in
+game.stet and ledger.stet. The geometry and optics are compared, ray by ray, with a model in
+rules/ray.tests that works in angles. The size and place of every facet's number are measured on five
+screens, and their colors were only judged by eye.
+
+A page test can't hear, so sound.tests gives the page a fake speaker, and checks which notes it's asked
+for, and when. A script in test/ then records the built site's own sound in Chromium, and finds those
+notes in it. Nothing checks that a real device plays them. The other scripts there kill the browser,
+race its tabs, and take its IndexedDB away.
 
 ## Where it isn't like nature
 
