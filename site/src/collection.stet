@@ -20,8 +20,11 @@ Collection is Json
 live old_text = storage.slot("one-flash", Collection {}, from_text: read_collection)
 live set_aside = storage.slot("one-flash.unread", Collection {}, from_text: read_collection)
 
+// Damage can leave text that still reads as a collection, but with aims missing.
 fn read_collection(text: Str) -> Collection? {
-  json.decode_saved<Collection>(text) catch _ { Collection { aims: good_aims_in(text) } }
+  var found = json.decode_saved<Collection>(text) catch _ { Collection {} }
+  for id, aim in good_aims_in(text) { found.aims[id] = aim }
+  found
 }
 
 pub live is_loading = @saved.is_loading

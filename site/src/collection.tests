@@ -190,6 +190,13 @@ test "pictures come back from a damaged collection that a later win set aside" {
   expect caption_of(tab, "The Prism") == "One flash, in by facet 3 at -67.0°."
 }
 
+test "an aim isn't lost to damage beside it that's still JSON" {
+  tab = open_tab("/")
+  damaged = `{"aims":{},"kite":{"spot":10,"tilt":-35,"shard":{"spot":231,"tilt":-135}}}`
+  tab.store(:local, "one-flash", damaged)
+  expect tab.count(css("#picture-2")) == 1
+}
+
 // Some of one aim's text is lost, and anything may take its place.
 data Damage { start: u8, length: u8, filler: Filler }
 type Filler = nothing | quote | opening | closing | comma | digits | null | other(Text)
