@@ -12,6 +12,13 @@ It's written in Stet, whose pages are experimental, and has been tried only in C
     stet prove
     stet release        # writes the site to site/dist
 
+## A question for the owner
+
+**Should a lead's entry stay on the facet that its ray left by?** The ticket says "the entry spot
+nearest to where it leaves", and that's what's done. Right beside a corner, that spot can be on the
+next facet, where a flash doesn't retrace the ray, so the lead is dropped. That costs a lead at 11 of
+the 1,600 spots that can be looked at, such as The Brilliant's red at 49%.
+
 ## What the owner has decided
 
 - **A glint lights no cup.** That's the light that bounces off the outside of the entry facet, even
@@ -32,6 +39,27 @@ It's written in Stet, whose pages are experimental, and has been tried only in C
 - With Sound on, each cup rings as it lights, red lowest and violet highest. The opening flash is
   silent, since a browser allows no sound before a click. A note that has begun fades out by itself.
 - Stones can be played in any order, and each has three hints. Solving one again replaces its picture.
+
+## Working back from a cup
+
+- Press a cup, on the bench or in the list, to look back from it. That doesn't move the lamp. Pressing
+  it again, Escape or changing stones stops looking back.
+- **Look at** picks one of the 50 entry spots on the cup's striped facet. It starts at the first, and
+  stops at each end. Each cup keeps its spot until the page is reloaded.
+- A dashed beam of the cup's color runs from its center to that spot, and on as a flash's light would.
+  No cup catches it, and looking back never lights or rings a cup, or earns or changes a picture.
+- Each ray that has been inside the stone, and leaves with at least a tenth of the beam, suggests an
+  aim: the entry spot nearest to where it leaves, and the nearest half degree back along it. That's a
+  **lead** only if Angle can be set to it, and a flash there lights the cup. No nearby aim stands in.
+- Leads are listed brightest ray first, and in a tie by lower Entry. Each is also a ghost lamp on the
+  rail. Pressing either sets the aim, and doesn't fire. Dragging from a ghost lamp swings the real
+  one, which may be standing on it.
+- Flash hides the beam and the ghost lamps, and leaves the rest. Only choosing a cup or moving its
+  spot shows them again, and that puts a flash aside just as moving the aim does.
+- A flash that the player fired is a **try** once it reaches its end, however it was aimed and however
+  it got there. The opening flash isn't one. Each stone keeps its tries until the page is reloaded.
+- A lead whose aim has been tried says how many cups it lit. Once a try has lit a cup, **Best try** sets
+  the aim to the one that lit the most, or in a tie the latest, and doesn't fire.
 
 ## How pictures are kept
 
