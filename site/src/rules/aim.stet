@@ -57,6 +57,13 @@ pub fn Aim.shining_from(self, stone: Stone, point: Vector) -> Aim {
   Aim { spot: start.spot, tilt }
 }
 
+// The nearest aim to coming in along a course that leaves the stone, unless no tilt is that wide.
+pub fn aim_back_along(leaving: Course, stone: Stone) -> Aim? {
+  head_on = Aim { spot: 0, tilt: 0 }.entering_near(stone, leaving.from)
+  degrees = head_on.degrees_to(stone, head_on.entry(stone) + leaving.heading)
+  Aim { spot: head_on.spot, tilt: try Tilt.of(try (degrees * 2.0).round().to_int()) }
+}
+
 fn facing(stone: Stone, point: Vector) -> Aim {
   middles = List.filled_by(stone.outline.edges.size, facet => {
     Aim { spot: facet * spots_per_facet + spots_per_facet / 2, tilt: 0 }

@@ -66,6 +66,17 @@ pub fn Flash.new(stone: Stone, targets: [Target], aim: Aim) -> Flash {
   Flash { beams: Color.all.map(color => trace_beam(color, course, stone, targets)) }
 }
 
+// Shines one color along any course. There are no cups in its way, so none catches it.
+pub fn Beam.shone(color: Color, course: Course, stone: Stone) -> Beam {
+  claim result.color == color
+  claim is_unbroken(result.rays, course)
+  claim every ray in result.rays {
+    ray.fate is not :caught and is_lost_fairly(ray, stone) and is_turned_fairly(ray, color, stone)
+  }
+
+  trace_beam(color, course, stone, [])
+}
+
 fn trace_beam(color: Color, course: Course, stone: Stone, targets: [Target]) -> Beam {
   claim result.color == color
   claim is_unbroken(result.rays, course)

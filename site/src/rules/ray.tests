@@ -4,6 +4,7 @@ import math { pi }
 import ./aim { Aim, Tilt }
 import ./geometry { Edge, Polygon }
 import ./helpers { block }
+import ./leads { Look }
 import ./puzzle { Puzzle }
 import ./puzzles { puzzles }
 
@@ -50,6 +51,22 @@ test "a ray that only just misses any corner is turned like any other" {
 test "rays agree with the model on their way to every cup" {
   chosen = puzzles[each(0..puzzles.size)]
   check_flash(chosen, chosen.answer)
+}
+
+test "a beam from any cup to any spot agrees with the model, and no cup catches it" {
+  chosen = puzzles[each(0..puzzles.size)]
+  for cup in chosen.targets {
+    for spot in 0..50 {
+      rays = Look { cup, spot }.beam(chosen.stone).rays
+      edge = chosen.stone.outline.edges[cup.facet]
+      point = edge.from + (edge.to - edge.from) * (F64(2 * spot + 1) / 100.0)
+      expect rays[0].light.course.from == cup.center and rays[0].light.brightness == 1_000_000
+      expect rays[0].end_point().distance_to(point) < 1e-6
+      for stretch in rays {
+        check_ray(stretch, cup.color, Puzzle { ..chosen, targets: [] })
+      }
+    }
+  }
 }
 
 fn check_flash(chosen: Puzzle, aimed: Aim) {
