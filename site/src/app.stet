@@ -6,6 +6,7 @@ import ./help { Help }
 import ./hints { Hints }
 import ./keys
 import ./ledger { Ledger }
+import ./look_back { LookBack }
 import ./report { Report }
 import ./rules/puzzles { puzzles }
 import ./showcase { Showcase }
@@ -25,7 +26,7 @@ view Page() {
     </header>
     <Introduction/>
     <div class="stage"><Bench/></div>
-    <div class="panel"><Controls/><Report/><Hints/><Showcase/></div>
+    <div class="panel"><Controls/><Report/><LookBack/><Hints/><Showcase/></div>
     <div class="shelf"><Tray/><Ledger/><div class="row"><Help/><SoundSwitch/></div></div>
   </main>
 }

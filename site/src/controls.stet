@@ -56,7 +56,7 @@ view Timeline() {
 }
 
 // A slider, with a button at each end for single steps.
-view Dial(label: Str, reading: Str, setting: Int, low: Int, high: Int, on.set: Int) {
+pub view Dial(label: Str, reading: Str, setting: Int, low: Int, high: Int, on.set: Int) {
   <div class="dial">
     <p>{label}<span class="reading">{reading}</span></p>
     <button class="icon ghost" aria-label="{label} back a step" on.click={on.set(setting - 1)}>

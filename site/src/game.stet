@@ -1,5 +1,6 @@
 // The stone on the bench, how it's aimed at, and the flash that's going through it.
 import ./collection
+import ./looking
 import ./rules/aim { Aim }
 import ./rules/flash { Flash }
 import ./rules/outcome { is_lit }
@@ -51,6 +52,7 @@ tested claim if @is_all_lit { @puzzle.is_solved_by(@aim) }
 
 pub fn choose(next: Int) {
   if next == @position { return }
+  looking.stop()
   @position = next
   @phase = :aiming
   @fired = none
@@ -69,6 +71,11 @@ pub fn show_picture(is_shown: Bool) {
 pub fn set_aim(next: Aim) {
   if next == @aim { return }
   @aims[@puzzle.id] = next
+  put_flash_aside()
+}
+
+// The flash goes no further, and stays only as an afterglow.
+pub fn put_flash_aside() {
   @phase = :aiming
   @followed = none
 }

@@ -13,3 +13,21 @@ pub fn flash_and_skip(tab: BrowserTab) {
 }
 
 pub fn lit_cups(tab: BrowserTab) -> List<Text> { tab.texts(css(".cup.lit")) }
+
+// The values of the Entry and Angle sliders.
+pub fn aim_of(tab: BrowserTab) -> (Int, Int) { (setting(tab, "Entry"), setting(tab, "Angle")) }
+
+fn setting(tab: BrowserTab, slider: Str) -> Int {
+  tab.value(slider).to_int() else panic("the slider has no number")
+}
+
+// Moves "Look at" until it reads `percent`.
+pub fn look_at(tab: BrowserTab, percent: Int) { tab.type("Look at", "{percent / 2}") }
+
+pub fn look_from(tab: BrowserTab, stone: Str, color: Str, percent: Int) {
+  tab.click(stone)
+  tab.click("Look back from {color}")
+  look_at(tab, percent)
+}
+
+pub fn listed_leads(tab: BrowserTab) -> List<Text> { tab.texts(css(".lead span")) }

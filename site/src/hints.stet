@@ -2,7 +2,7 @@
 import icons { Icon }
 import ./game
 import ./rules/puzzle { Hint }
-import ./words { angle_words, entry_words }
+import ./words { aim_words, entry_words }
 
 var taken = Map<Text, Int>()
 
@@ -31,6 +31,6 @@ fn words_of(hint: Hint) -> Text {
   match hint {
     :facet => "Try going in by facet {facet}."
     :spot => "Try {entry_words(answer, game.puzzle.stone)}."
-    :angle => "Try {entry_words(answer, game.puzzle.stone)}, at {angle_words(answer)}."
+    :angle => "Try {aim_words(answer, game.puzzle.stone)}."
   }
 }

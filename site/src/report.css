@@ -1,16 +1,27 @@
 ul {
   display: grid;
-  gap: 0.15rem;
-  margin: 0.5rem 0 0;
+  margin: 0.4rem -0.4rem 0;
   padding: 0;
 }
 
-li {
+li { margin: 0; }
+
+li button {
   display: grid;
   grid-template-columns: 0.6rem 3.3rem 1fr;
   align-items: baseline;
   gap: 0.45rem;
-  margin: 0;
+  width: 100%;
+  padding: 0.15rem 0.4rem;
+  border-radius: 0.4rem;
+  text-align: start;
+}
+
+li button:hover { background: #ffffff10; }
+li button[aria-pressed="true"] { box-shadow: inset 0 0 0 1px var(--brass); }
+
+@media (pointer: coarse) {
+  li button { padding-block: 0.5rem; }
 }
 
 i { aspect-ratio: 1; border-radius: 50%; }

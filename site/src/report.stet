@@ -1,5 +1,6 @@
-// What the latest flash did for each target.
+// What the latest flash did for each target. Pressing one looks back from it.
 import ./game
+import ./looking
 import ./rules/outcome { tally, verdict }
 import ./rules/sinks { Sink }
 import ./rules/spectrum { full_brightness }
@@ -9,15 +10,26 @@ pub view Report() {
   <section aria-label="Cups">
     <p class="eyebrow" role="status">{headline()}</p>
     <ul>
-      for target in game.puzzle.targets {
-        <li class="verdict">
-          <i style.background-color={target.color.paint}></i>
-          <b>{target.color.label}</b>
-          <span>{news_of(target)}</span>
-        </li>
-      }
+      for target in game.puzzle.targets { <CupLine target={target}/> }
     </ul>
   </section>
+}
+
+view CupLine(target: Target) {
+  <li class="verdict">
+    <button
+      id="cup-{target.color.name}"
+      class="plain"
+      aria-label="Look back from {target.color.name}"
+      aria-describedby="news-{target.color.name}"
+      aria-pressed={looking.cup == target}
+      on.click={looking.toggle(target)}
+    >
+      <i style.background-color={target.color.paint}></i>
+      <b>{target.color.label}</b>
+      <span id="news-{target.color.name}">{news_of(target)}</span>
+    </button>
+  </li>
 }
 
 fn headline() -> Text {

@@ -1,5 +1,5 @@
-import test_tabs { open_tab }
-import ./helpers { aim_at, flash_and_skip, lit_cups }
+import test_tabs { css, open_tab, wait }
+import ./helpers { aim_at, aim_of, flash_and_skip, lit_cups, look_from }
 
 shared type FakeSpeaker { is_awake: Bool = false, heard: List<F64> = [] }
 
@@ -96,4 +96,21 @@ test "whatever has been pressed, a cup that lights rings exactly when Sound is o
     newly_lit = max(0, lit_cups(tab).size - was_lit)
     expect Speaker.heard.size - notes_before == (if has_sound { newly_lit } else { 0 })
   }
+}
+
+test "a winning lead fills no column, rings no cup and solves nothing, until Flash is pressed" {
+  tab = open_tab("/")
+  tab.set_frame_rate(10)
+
+  // This wakes the speaker.
+  tab.click("Flash")
+  look_from(tab, "The Brilliant", "violet", 51)
+  tab.click("facet 1, 21% along, at 1.0°")
+  wait(30s)
+  expect aim_of(tab) == (10, 2) and tab.count(css(".tube i[style='height: 0%;']")) == 7 * 4
+  expect Speaker.is_awake and Speaker.heard.is_empty() and lit_cups(tab).is_empty()
+  expect tab.is_visible("0 of 9 stones solved")
+
+  flash_and_skip(tab)
+  expect Speaker.heard.size == 3 and tab.is_visible("The Brilliant, solved")
 }

@@ -7,3 +7,7 @@ pub fn entry_words(aim: Aim, stone: Stone) -> Text {
 }
 
 pub fn angle_words(aim: Aim) -> Text { "{aim.degrees().to_fixed(1)}°" }
+
+pub fn aim_words(aim: Aim, stone: Stone) -> Text {
+  "{entry_words(aim, stone)}, at {angle_words(aim)}"
+}

@@ -1,0 +1,24 @@
+section {
+  display: grid;
+  padding-left: 0.75rem;
+  border-left: 2px solid;
+}
+
+/* There's always room for three leads, so nothing jumps as the slider moves. */
+.leads { display: grid; grid-template-rows: repeat(3, minmax(2.25rem, auto)); gap: 0.25rem; }
+.leads p { align-self: center; color: var(--muted-foreground); font-style: italic; }
+
+.lead {
+  flex-wrap: wrap;
+  justify-content: space-between;
+  gap: 0 0.5rem;
+  min-height: 0;
+  padding: 0 0.6rem;
+  font-weight: 400;
+  font-variant-numeric: tabular-nums;
+  text-align: start;
+  white-space: normal;
+}
+
+.lead[aria-current="true"] { box-shadow: inset 0 0 0 1px var(--brass); }
+.invitation { color: var(--muted-foreground); font-size: 0.82rem; }
