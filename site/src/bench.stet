@@ -1,13 +1,15 @@
 // The jeweler's bench, and dragging on it.
 import ./collection
+import ./drawing/back_beam { BackBeam, LookMarks }
 import ./drawing/fan { Fan }
-import ./drawing/fittings { Cup, Lamp, Rail, Stripes }
+import ./drawing/fittings { Cup, GhostLamp, Lamp, Rail, Stripes }
 import ./drawing/gem { Gem }
 import ./drawing/guide { Guide }
 import ./drawing/hint_marks { HintMarks }
 import ./drawing/labels { Angles, Coaching, FacetNumbers }
 import ./game
 import ./hints
+import ./looking
 import ./rules/geometry { Vector }
 
 const size = 810.0
@@ -70,10 +72,17 @@ pub view Bench() {
       </g>
     }
     if game.phase == :aiming { <Guide flash={game.aimed}/> }
+    if looking.shown_beam is some(beam) { <BackBeam beam={beam}/> }
     for target in game.puzzle.targets {
       <Cup stone={@stone} target={target} is_lit={game.lit.has(target)}/>
     }
     if hints.latest is some(hint) { <HintMarks puzzle={game.puzzle} hint={hint}/> }
+    if looking.look is some(look) {
+      <LookMarks cup={look.cup.center} spot={look.place().entry(@stone)}/>
+      for i, aim in looking.ghost_lamps key i {
+        <GhostLamp stone={@stone} aim={aim} color={look.cup.color}/>
+      }
+    }
     <Lamp stone={@stone} aim={game.aim}/>
     if game.fired is some(fired) and game.followed is some(color) {
       <Angles stone={@stone} beam={fired.beam(color)} time={game.time}/>

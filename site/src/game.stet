@@ -86,6 +86,7 @@ pub fn nudge(spots: Int = 0, tilt: Int = 0) {
 
 pub fn fire() {
   sound.prepare()
+  looking.hide_beam()
   start_flash()
 }
 

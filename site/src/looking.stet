@@ -1,16 +1,21 @@
 // The cup that the player is looking back from, and what it sees.
 import ./game
+import ./rules/aim { Aim }
+import ./rules/flash { Beam }
 import ./rules/leads { FacetSpot, Lead, Look, leads_from }
 import ./rules/spectrum { Color }
 import ./rules/target { Target }
 
 pub var cup: Target? = none
 
+// A flash hides the beam and the ghost lamps, until a cup is chosen or its spot moves.
+var is_beam_hidden = false
+
 // Each cup keeps its spot, under its stone's id and its color.
 var spots = Map<(Text, Color), FacetSpot>()
 
 pub live look = @cup.map(cup => Look { cup, spot: @spots.get((game.puzzle.id, cup.color)) else 0 })
-pub live beam = @look?.beam(game.puzzle.stone)
+live beam = @look?.beam(game.puzzle.stone)
 
 pub live leads: List<Lead> = if @cup is some(cup) and @beam is some(beam) {
   leads_from(beam.rays, cup, game.puzzle)
@@ -18,12 +23,18 @@ pub live leads: List<Lead> = if @cup is some(cup) and @beam is some(beam) {
   []
 }
 
+pub live shown_beam: Beam? = if @is_beam_hidden { none } else { @beam }
+pub live ghost_lamps: List<Aim> = if @is_beam_hidden { [] } else { @leads.map(lead => lead.aim) }
+
+// The beam is never on the bench with a flash that's under way, or with a lit cup.
+tested claim if @shown_beam is not none { game.phase == :aiming and game.lit.is_empty() }
+
 tested claim if @cup is some(cup) { game.puzzle.targets.has(cup) }
 
 pub fn toggle(pressed: Target) {
   if @cup == pressed { return stop() }
   @cup = pressed
-  game.put_flash_aside()
+  show_beam()
 }
 
 pub fn stop() { @cup = none }
@@ -34,5 +45,12 @@ pub fn move_spot(next: Int) {
   spot = FacetSpot.of(next) else return
   if spot == current.spot { return }
   @spots[(game.puzzle.id, current.cup.color)] = spot
+  show_beam()
+}
+
+fn show_beam() {
+  @is_beam_hidden = false
   game.put_flash_aside()
 }
+
+pub fn hide_beam() { @is_beam_hidden = true }

@@ -4,7 +4,7 @@ ul {
   padding: 0;
 }
 
-li { margin: 0; }
+li { display: block; margin: 0; }
 
 li button {
   display: grid;

@@ -24,6 +24,14 @@
 .barrel { fill: var(--brass); stroke: #f6e2b0; }
 .grip { stroke: #7d6030; stroke-width: 1.5; }
 
+.ghost-lamp {
+  fill: currentColor;
+  fill-opacity: 0.25;
+  stroke: currentColor;
+  stroke-width: 2.5;
+  stroke-linejoin: round;
+}
+
 .stripe { stroke-width: 2.5; stroke-linecap: round; opacity: 0.85; }
 
 .claw {

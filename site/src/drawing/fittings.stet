@@ -1,10 +1,13 @@
-// The brass on the bench: the rail, the lamp and the targets' cups.
+// The brass on the bench: the rail, the lamp, its ghosts and the targets' cups.
 import math { tau }
 import ../rules/aim { Aim }
 import ../rules/geometry { Vector, rail_radius }
+import ../rules/spectrum { Color }
 import ../rules/stone { Stone }
 import ../rules/target { Target, target_radius }
 import ./paths { placement, points }
+
+const barrel = "M 0 -13 L -13 -9 H -35 q -4 0 -4 4 v 10 q 0 4 4 4 H -13 L 0 13 Z"
 
 pub view Rail() {
   <circle class="pad" r={rail_radius + 16.0}/>
@@ -34,10 +37,22 @@ pub view Lamp(stone: Stone, aim: Aim) {
   <circle class="entry" cx={@entry.x} cy={@entry.y} r="11"/>
   <g class="lamp" transform={placement(@course.from, @course.heading)}>
     <circle class="halo" cx="-14" r="30"/>
-    <path class="barrel" d="M 0 -13 L -13 -9 H -35 q -4 0 -4 4 v 10 q 0 4 4 4 H -13 L 0 13 Z"/>
+    <path class="barrel" d={barrel}/>
     <path class="grip" d="M -13 -9 v 18 M -22 -9 v 18 M -26 -9 v 18 M -30 -9 v 18"/>
     <ellipse rx="3.5" ry="12" fill="#fff"/>
   </g>
+}
+
+// The outline of the lamp, where a lead would put it.
+pub view GhostLamp(stone: Stone, aim: Aim, color: Color) {
+  live course = aim.course(stone)
+
+  <path
+    class="ghost-lamp"
+    color={color.paint}
+    transform={placement(@course.from, @course.heading)}
+    d={barrel}
+  />
 }
 
 pub view Cup(stone: Stone, target: Target, is_lit: Bool) {
