@@ -8,6 +8,7 @@ svg {
 }
 
 svg :global(.gem) { cursor: move; }
+svg :global(.cup), svg :global(.ghost-lamp) { cursor: pointer; }
 .dragging { cursor: grabbing; }
 
 .light, svg :global(.guide) { pointer-events: none; }

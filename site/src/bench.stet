@@ -1,8 +1,8 @@
-// The jeweler's bench, and dragging on it.
+// The jeweler's bench, and pressing and dragging on it.
 import ./collection
 import ./drawing/back_beam { BackBeam, LookMarks }
 import ./drawing/fan { Fan }
-import ./drawing/fittings { Cup, GhostLamp, Lamp, Rail, Stripes }
+import ./drawing/fittings { Cup, GhostLamp, Lamp, Rail, Stripes, lamp_middle }
 import ./drawing/gem { Gem }
 import ./drawing/guide { Guide }
 import ./drawing/hint_marks { HintMarks }
@@ -10,15 +10,24 @@ import ./drawing/labels { Angles, Coaching, FacetNumbers }
 import ./game
 import ./hints
 import ./looking
+import ./rules/aim { Aim }
 import ./rules/geometry { Vector }
+import ./rules/target { Target }
 
 const size = 810.0
 
-// How near to the entry ring a press has to be to take hold of it, in pixels on the screen.
+// How near to the entry ring a press has to be to take hold of it, in pixels on the screen. A
+// finger has the same reach for cups and ghost lamps.
 const ring_reach = 22.0
 
-type Handle = entry | lamp
-data Drag { pointer: Int, handle: Handle }
+// How far a cup or a ghost lamp is drawn from its middle, in the bench's units.
+const fitting_radius = 24.0
+
+// A press on a ghost lamp may wobble by this many pixels before it's a drag.
+const wobble = 10.0
+
+type Handle = entry | lamp | cup(Target) | ghost_lamp(Aim)
+data Drag { pointer: Int, handle: Handle, start: Vector }
 
 var drag: Drag? = none
 
@@ -26,22 +35,50 @@ fn point_of(event: PointerEvent) -> Vector {
   Vector { x: event.x / event.width - 0.5, y: event.y / event.height - 0.5 } * size
 }
 
+fn to_bench_units(pixels: F64, event: PointerEvent) -> F64 { pixels * size / event.width }
+
+fn handle_at(event: PointerEvent) -> Handle {
+  (point, stone) = (point_of(event), game.puzzle.stone)
+  reach = to_bench_units(ring_reach, event)
+  if point.distance_to(game.aim.entry(stone)) <= reach or stone.outline.contains(point) {
+    return :entry
+  }
+
+  // Their reaches overlap, so the nearest takes the press.
+  cups = game.puzzle.targets.map(target => (Handle.cup(target), target.center))
+  ghosts = looking.ghost_lamps.map(aim => (Handle.ghost_lamp(aim), lamp_middle(stone, aim)))
+  (nearest, middle) = (cups + ghosts).min_by(it => it.1.distance_to(point)) else return :lamp
+  limit = if event.touch { max(fitting_radius, reach) } else { fitting_radius }
+  if middle.distance_to(point) <= limit { nearest } else { :lamp }
+}
+
 fn grab(event: PointerEvent) {
   if event.button != 0 { return }
-  (point, stone) = (point_of(event), game.puzzle.stone)
-  is_on_ring = point.distance_to(game.aim.entry(stone)) <= ring_reach * size / event.width
-  handle: Handle = if is_on_ring or stone.outline.contains(point) { :entry } else { :lamp }
-  @drag = Drag { pointer: event.id, handle }
+  handle = handle_at(event)
+  @drag = Drag { pointer: event.id, handle, start: point_of(event) }
+  if handle is :cup(target) { looking.toggle(target) }
   pull(event)
 }
 
 fn pull(event: PointerEvent) {
-  held = @drag else return
+  edit held = @drag else return
   if held.pointer != event.id { return }
+  (point, stone) = (point_of(event), game.puzzle.stone)
+
+  // The lamp may be standing on a ghost, and can still be dragged from there.
+  has_moved = point.distance_to(held.start) > to_bench_units(wobble, event)
+  if held.handle is :ghost_lamp(_) and has_moved { held.handle = :lamp }
   game.set_aim(match held.handle {
-    :entry => game.aim.entering_near(game.puzzle.stone, point_of(event))
-    :lamp => game.aim.shining_from(game.puzzle.stone, point_of(event))
+    :entry => game.aim.entering_near(stone, point)
+    :lamp => game.aim.shining_from(stone, point)
+    :cup(_) | :ghost_lamp(_) => return
   })
+}
+
+fn lift(event: PointerEvent) {
+  held = @drag else return
+  if held.pointer == event.id and held.handle is :ghost_lamp(aim) { game.set_aim(aim) }
+  let_go(event)
 }
 
 fn let_go(event: PointerEvent) {
@@ -59,7 +96,7 @@ pub view Bench() {
     aria-label="{game.puzzle.name} on the bench"
     on.pointerdown={grab(event)}
     on.pointermove={pull(event)}
-    on.pointerup={let_go(event)}
+    on.pointerup={lift(event)}
     on.pointercancel={let_go(event)}
   >
     <Rail/>

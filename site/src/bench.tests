@@ -1,5 +1,6 @@
 import test_tabs { BrowserTab, css, open_blank_tab, open_tab }
-import ./helpers { readings }
+import ./helpers { aim_of, flash_and_skip, listed_leads, look_from, open_phone, readings }
+import ./rules/puzzles { puzzles }
 
 with test_tabs
 
@@ -33,4 +34,76 @@ test "only the latest finger steers" {
   expect readings(tab) == held and held[0] == "facet 2, 25% along"
   tab.finger_move(css("#bench"), -77.5, 95.0, finger: 2)
   expect readings(tab) == ["facet 2, 75% along", held[1]]
+}
+
+fn chosen_cups(tab: BrowserTab) -> List<Text> { tab.texts(css(".verdict [aria-pressed='true'] b")) }
+
+fn touch(tab: BrowserTab, point: Vector) {
+  tab.finger_down(css("#bench"), point.x, point.y)
+  tab.finger_up()
+}
+
+test "pressing a cup looks back from it, and never moves the lamp, even if the pointer strays" {
+  tab = open_tab("/")
+  tab.click("The Kite")
+  move_to(tab, -34.0, 303.0)
+  tab.pointer_down()
+  move_to(tab, 200.0, 200.0)
+  tab.pointer_up()
+  expect chosen_cups(tab) == ["Orange"] and listed_leads(tab) == ["facet 1, 79% along, at -27.0°"]
+  tab.click(css(".cup", text: "I"))
+  expect chosen_cups(tab) == ["Indigo"]
+  tab.click(css(".cup", text: "I"))
+  expect chosen_cups(tab).is_empty() and aim_of(tab) == (175, -30)
+
+  // Just beside the cup, a mouse swings the lamp as it does anywhere else.
+  move_to(tab, -64.0, 303.0)
+  tab.pointer_down()
+  tab.pointer_up()
+  expect chosen_cups(tab).is_empty() and aim_of(tab) != (175, -30)
+}
+
+test "on a phone, a finger that just misses a cup gets the nearest, however crowded they are" {
+  tab = open_phone()
+  tab.click("The Sovereign")
+  for target in puzzles[8].targets {
+    touch(tab, target.center * 0.88)
+    expect chosen_cups(tab) == [target.color.label] and aim_of(tab) == (425, 0)
+  }
+}
+
+test "pressing a ghost lamp takes its exact aim and doesn't fire, though the finger wobbles" {
+  tab = open_phone()
+  look_from(tab, "The Doublet", "red", 1)
+  for (spot, tilt) in [(284, 68), (298, 68), (309, -54), (309, -54)] {
+    middle = Aim { spot, tilt }.course(puzzles[6].stone).point_at(-20.0)
+    tab.finger_down(css("#bench"), middle.x, middle.y + 5.0)
+    tab.finger_move(css("#bench"), middle.x + 4.0, middle.y - 5.0)
+    tab.finger_up()
+    expect aim_of(tab) == (spot, tilt) and tab.is_disabled("Time") and chosen_cups(tab) == ["Red"]
+  }
+}
+
+test "the lamp can be dragged off the ghost that it stands on" {
+  tab = open_tab("/")
+  look_from(tab, "The Kite", "orange", 13)
+  tab.click(css(".ghost-lamp"))
+  expect aim_of(tab) == (44, -17)
+  tab.hover(css(".barrel"))
+  tab.pointer_down()
+  move_to(tab, 330.0, -190.0)
+  tab.pointer_up()
+  expect aim_of(tab) == (44, 45) and chosen_cups(tab) == ["Orange"]
+}
+
+test "a ghost lamp isn't pressed if the touch is canceled, or if a flash has hidden it" {
+  tab = open_phone()
+  look_from(tab, "The Kite", "orange", 13)
+  middle = Aim { spot: 44, tilt: -17 }.course(puzzles[2].stone).point_at(-20.0)
+  tab.finger_down(css("#bench"), middle.x, middle.y)
+  tab.cancel_touch()
+  expect aim_of(tab) == (175, -30)
+  flash_and_skip(tab)
+  touch(tab, middle)
+  expect aim_of(tab) != (44, -17)
 }

@@ -1,4 +1,4 @@
-import test_tabs { BrowserTab, css }
+import test_tabs { BrowserTab, css, open_blank_tab }
 
 pub fn aim_at(tab: BrowserTab, spot: Int, tilt: Int) {
   tab.type("Entry", "{spot}")
@@ -31,3 +31,11 @@ pub fn look_from(tab: BrowserTab, stone: Str, color: Str, percent: Int) {
 }
 
 pub fn listed_leads(tab: BrowserTab) -> List<Text> { tab.texts(css(".lead span")) }
+
+pub fn open_phone() -> BrowserTab {
+  tab = open_blank_tab()
+  tab.add_touch_screen()
+  tab.resize(390, 844)
+  tab.visit("/")
+  tab
+}

@@ -43,6 +43,8 @@ pub view Lamp(stone: Stone, aim: Aim) {
   </g>
 }
 
+pub fn lamp_middle(stone: Stone, aim: Aim) -> Vector { aim.course(stone).point_at(-19.5) }
+
 // The outline of the lamp, where a lead would put it.
 pub view GhostLamp(stone: Stone, aim: Aim, color: Color) {
   live course = aim.course(stone)
