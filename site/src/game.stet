@@ -7,6 +7,7 @@ import ./rules/outcome { is_lit }
 import ./rules/puzzles { puzzles }
 import ./rules/spectrum { Color }
 import ./sound
+import ./tries
 
 pub type Phase = aiming | playing | stopped
 
@@ -21,6 +22,9 @@ pub var time = 0
 
 // A flash wins only once, so that watching it again can't replace a newer picture.
 var has_won = false
+
+// A flash that the player fired becomes a try when it first reaches its end.
+var is_try_pending = false
 
 // A color of that flash that the player has picked out.
 pub var followed: Color? = none
@@ -87,6 +91,7 @@ pub fn nudge(spots: Int = 0, tilt: Int = 0) {
 pub fn fire() {
   sound.prepare()
   looking.hide_beam()
+  @is_try_pending = true
   start_flash()
 }
 
@@ -132,6 +137,11 @@ fn go_to(moment: Int) {
     @has_won = true
     if not collection.solved.has(@puzzle) { @has_new_picture = true }
     collection.keep(@puzzle, @aim)
+  }
+
+  if @has_ended and @is_try_pending {
+    @is_try_pending = false
+    tries.record(@aim, @lit.size)
   }
 }
 

@@ -20,5 +20,6 @@ section {
   white-space: normal;
 }
 
+.lead small { color: var(--brass); font-size: 0.82rem; }
 .lead[aria-current="true"] { box-shadow: inset 0 0 0 1px var(--brass); }
 .invitation { color: var(--muted-foreground); font-size: 0.82rem; }

@@ -3,6 +3,7 @@ import ./controls { Dial }
 import ./game
 import ./looking
 import ./rules/aim { Aim, spots_per_facet }
+import ./tries
 import ./words { aim_words, entry_words }
 
 pub view LookBack() {
@@ -35,5 +36,6 @@ pub view LookBack() {
 view LeadButton(aim: Aim) {
   <button class="lead" aria-current={aim == game.aim} on.click={game.set_aim(aim)}>
     <span>{aim_words(aim, game.puzzle.stone)}</span>
+    if tries.score_at(aim) is some(score) { " " <small>{score}</small> }
   </button>
 }

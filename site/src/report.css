@@ -1,3 +1,12 @@
+/* This is as tall as Best try, so the list doesn't jump when that appears. */
+div {
+  display: flex;
+  flex-wrap: wrap;
+  align-items: center;
+  justify-content: space-between;
+  min-height: 1.75rem;
+}
+
 ul {
   display: grid;
   margin: 0.4rem -0.4rem 0;

@@ -5,10 +5,11 @@ import ./rules/outcome { tally, verdict }
 import ./rules/sinks { Sink }
 import ./rules/spectrum { full_brightness }
 import ./rules/target { Target, needed_brightness }
+import ./tries { BestTry }
 
 pub view Report() {
   <section aria-label="Cups">
-    <p class="eyebrow" role="status">{headline()}</p>
+    <div><p class="eyebrow" role="status">{headline()}</p><BestTry/></div>
     <ul>
       for target in game.puzzle.targets { <CupLine target={target}/> }
     </ul>
