@@ -93,3 +93,13 @@ test "the first lesson says that the fan is too wide, and which way to lean" {
   expect tab.has_text(css("#introduction"), "The fan starts too wide")
   expect tab.has_text(css("#introduction"), "drag the lamp down, or slide Angle left")
 }
+
+test "How to play and The Kite's lesson explain looking back" {
+  tab = open_tab("/")
+  tab.click("The Kite")
+  expect tab.has_text(css("#introduction"), "press the orange cup, slide Look at")
+  tab.click("How to play")
+  for words in ["Press a cup", "Look at", "ghost lamp", "Best try", "Stop looking back"] {
+    expect tab.has_text(css("dialog"), words)
+  }
+}

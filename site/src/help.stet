@@ -28,6 +28,18 @@ pub view Help() {
         "Light that meets a facet nearly head-on splits: some gets out, and some is reflected. "
         "At a shallow angle, all of it is trapped. Violet bends most, and is trapped soonest."
       </p>
+      <p>
+        <b>"Looking back. "</b>
+        "Light takes the same path both ways. Press a cup to shine its color back at the stone, "
+        "and slide Look at along its facet. Each lead is an aim that lights that cup. Press one, "
+        "or its ghost lamp on the rail, and then Flash to see what else it lights. Press the cup "
+        "again to stop."
+      </p>
+      <p>
+        <b>"Tries. "</b>
+        "A flash that reaches its end is a try. A lead that you've tried says how many cups it "
+        "lit, and Best try goes back to the aim that lit the most."
+      </p>
       <shortcuts.Sheet commands={keys.commands}/>
       <button class="primary" on.click={@is_open = false}>"Back to the bench"</button>
     </dialog.Dialog>

@@ -54,7 +54,8 @@ const kite = Puzzle {
   id: "kite",
   name: "The Kite",
   lesson: "Each color has its own limit. Find the angle at which orange just slips out, while "
-    + "indigo is turned back.",
+    + "indigo is turned back. Or work backward: press the orange cup, slide Look at, and flash "
+    + "from the leads that it finds until indigo lights too.",
   stone: Stone {
     material: :sapphire,
     outline: Polygon([(0, -170), (145, -60), (0, 200), (-145, -60)]),
