@@ -58,6 +58,8 @@ h2 { font: 1.9rem / 1.15 var(--font-heading); }
     gap: 1rem 1.5rem;
   }
 
+  /* The leads can make the panel taller than the screen. */
+  .stage { position: sticky; top: 0; align-self: start; }
   .shelf { --tray-columns: 9; }
 }
 
@@ -73,7 +75,7 @@ h2 { font: 1.9rem / 1.15 var(--font-heading); }
   header, hgroup { padding-top: 1.75rem; }
   h1 { font-size: 2.7rem; line-height: 1.1; }
   h1 span { display: block; font-size: 1.45rem; }
-  .stage { position: sticky; top: 0; display: grid; align-items: center; height: 100dvh; }
+  .stage { display: grid; align-items: center; height: 100dvh; }
   .panel, .shelf { padding-bottom: 1rem; }
   .shelf { --tray-columns: 3; }
 }

@@ -2,6 +2,7 @@ svg {
   display: block;
   width: min(100%, max(100dvh - 1rem, 18rem));
   margin-inline: auto;
+  scroll-margin-block: 0.25rem;
   cursor: grab;
   touch-action: none;
   user-select: none;

@@ -98,6 +98,8 @@ pub view Bench() {
     on.pointermove={pull(event)}
     on.pointerup={lift(event)}
     on.pointercancel={let_go(event)}
+    // Choosing a cup can scroll the page, and the tap mustn't then click what's under the finger.
+    on.touchend={event.prevent_default()}
   >
     <Rail/>
     if game.position == 0 and collection.solved.is_empty() { <Coaching/> }

@@ -11,7 +11,7 @@
 .reading { color: var(--brass); font-variant-numeric: tabular-nums; }
 input { width: 100%; min-width: 0; }
 
-.fire { min-height: 2.9rem; font-size: 1.05rem; }
+.fire { min-height: 2.9rem; font-size: 1.05rem; scroll-margin-block: 0.5rem; }
 .timeline { display: flex; align-items: center; gap: 0.5rem; }
 
 /* On a phone, the button goes right under the bench, so that both are in sight. */

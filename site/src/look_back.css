@@ -1,7 +1,9 @@
 section {
   display: grid;
+  gap: 0.25rem;
   padding-left: 0.75rem;
   border-left: 2px solid;
+  scroll-margin-block: 0.5rem;
 }
 
 /* There's always room for three leads, so nothing jumps as the slider moves. */
@@ -23,3 +25,8 @@ section {
 .lead small { color: var(--brass); font-size: 0.82rem; }
 .lead[aria-current="true"] { box-shadow: inset 0 0 0 1px var(--brass); }
 .invitation { color: var(--muted-foreground); font-size: 0.82rem; }
+
+/* On a phone, this goes between the bench and Flash, so that all three are in sight. */
+@media (width < 48rem) {
+  section { order: -1; }
+}

@@ -35,6 +35,9 @@ pub fn toggle(pressed: Target) {
   if @cup == pressed { return stop() }
   @cup = pressed
   show_beam()
+
+  // These fit on a phone's screen together, but the list of cups is a long way below them.
+  for id in ["look-back", "flash", "bench"] { Window.scroll_into_view(id) }
 }
 
 pub fn stop() { @cup = none }

@@ -7,6 +7,8 @@ div {
   min-height: 1.75rem;
 }
 
+div p { margin: 0; }
+
 ul {
   display: grid;
   margin: 0.4rem -0.4rem 0;
@@ -30,6 +32,7 @@ li button:hover { background: #ffffff10; }
 li button[aria-pressed="true"] { box-shadow: inset 0 0 0 1px var(--brass); }
 
 @media (pointer: coarse) {
+  div { min-height: 2.25rem; }
   li button { padding-block: 0.5rem; }
 }
 

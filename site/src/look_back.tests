@@ -1,0 +1,71 @@
+import test_tabs { BrowserTab, css, wait }
+import ./helpers { aim_of, listed_leads, look_at, open_phone, readings }
+import ./rules/puzzles { puzzles }
+
+with test_tabs
+
+const together = "#bench, #look-back .dial, .leads > *, #flash"
+
+fn expect_in_sight(tab: BrowserTab, width: F64, height: F64) {
+  boxes = tab.bounding_boxes(css(together))
+  expect boxes.size >= 4
+  for i, box in boxes {
+    expect box.x >= 0.0 and box.x + box.width <= width
+    expect box.y >= 0.0 and box.y + box.height <= height
+    expect not boxes[..i].any(other => other.overlaps(box))
+  }
+
+  expect not tab.overflows_horizontally(css("html, #look-back, #look-back p, .lead, .verdict"))
+}
+
+test "on a phone, the bench, Look at, three leads and Flash are in sight together" {
+  set_time_limit(120s)
+  tab = open_phone()
+  tab.set_frame_rate(4)
+  tab.tap("The Doublet")
+  tab.tap(css(".cup", text: "R"))
+  expect listed_leads(tab).size == 3
+  expect_in_sight(tab, 390.0, 844.0)
+  for i, aim in [(284, 68), (298, 68), (309, -54)] {
+    tab.tap(css(".lead:nth-child({i + 1})"))
+    expect aim_of(tab) == aim
+    tab.tap("Flash")
+    wait(20s)
+  }
+
+  // They still fit once each has its score, and each stays on one line.
+  expect tab.count(css(".lead small")) == 3
+  expect_in_sight(tab, 390.0, 844.0)
+  expect tab.bounding_boxes(css(".lead span")).all(box => box.height < 25.0)
+}
+
+test "choosing a cup from the list brings them into sight, for every stone" {
+  set_time_limit(120s)
+  (width, height) = each((390, 844), (820, 1100), (1024, 768), (1280, 720))
+  tab = open_phone()
+  tab.resize(width, height)
+  for chosen in puzzles {
+    tab.tap(chosen.name)
+    tab.tap("Look back from {chosen.targets[chosen.targets.size - 1].color.name}")
+    expect_in_sight(tab, F64(width), F64(height))
+  }
+}
+
+test "Flash stays put on a phone, however many leads there are" {
+  tab = open_phone()
+  tab.tap("The Doublet")
+  tab.tap(css(".cup", text: "R"))
+  place = tab.bounding_box("Flash")
+  look_at(tab, 77)
+  expect listed_leads(tab).size == 1 and tab.bounding_box("Flash") == place
+}
+
+test "touching a cup doesn't also press whatever scrolls under the finger" {
+  height = each(660, 700, 740, 780, 844)
+  tab = open_phone()
+  tab.resize(390, height)
+  tab.tap("The Kite")
+  tab.tap(css(".cup", text: "O"))
+  expect readings(tab) == ["facet 4, 51% along", "-15.0°", "facet 3, 1% along"]
+  expect tab.is_disabled("Time")
+}
