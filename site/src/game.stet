@@ -73,6 +73,9 @@ pub fn show_picture(is_shown: Bool) {
 }
 
 pub fn set_aim(next: Aim) {
+  // A lead or the best try may be a winning aim, but only a flash wins.
+  claim sound.ring never called and collection.keep never called
+
   if next == @aim { return }
   @aims[@puzzle.id] = next
   put_flash_aside()

@@ -1,10 +1,12 @@
 // The cup that the player is looking back from, and what it sees.
+import ./collection
 import ./game
 import ./rules/aim { Aim }
 import ./rules/flash { Beam }
 import ./rules/leads { FacetSpot, Lead, Look, leads_from }
 import ./rules/spectrum { Color }
 import ./rules/target { Target }
+import ./sound
 
 pub var cup: Target? = none
 
@@ -32,6 +34,9 @@ tested claim if @shown_beam is not none { game.phase == :aiming and game.lit.is_
 tested claim if @cup is some(cup) { game.puzzle.targets.has(cup) }
 
 pub fn toggle(pressed: Target) {
+  claim sound.ring never called and collection.keep never called
+  claim game.set_aim never called
+
   if @cup == pressed { return stop() }
   @cup = pressed
   show_beam()
@@ -44,6 +49,9 @@ pub fn stop() { @cup = none }
 
 // A step past either end of the facet does nothing.
 pub fn move_spot(next: Int) {
+  claim sound.ring never called and collection.keep never called
+  claim game.set_aim never called
+
   current = @look else return
   spot = FacetSpot.of(next) else return
   if spot == current.spot { return }

@@ -129,3 +129,32 @@ test "it all works by keyboard, and Escape hands the focus back to the cup" {
   tab.press("escape")
   expect looked_at(tab).is_empty() and tab.is_focused("Look back from orange")
 }
+
+test "a winning lead lights no cup and changes no picture, even if its flash was begun" {
+  set_time_limit(120s)
+  tab = open_tab("/")
+  tab.set_frame_rate(4)
+  look_from(tab, "The Kite", "orange", 15)
+  aim_at(tab, 10, -35)
+  flash_and_skip(tab)
+  tab.click("Close")
+  picture = tab.attribute(css("#picture-3 .beam.red > polyline:first-of-type"), "points")
+  is_fired = each(false, true)
+  tab.click(css(".lead"))
+  if is_fired { tab.click("Flash") }
+
+  for control in [
+    "Look at on a step",
+    "Look at back a step",
+    css(".lead"),
+    "Look back from indigo",
+  ] {
+    tab.click(control)
+    wait(10s)
+    expect lit_cups(tab).is_empty()
+  }
+
+  expect aim_of(tab) == (42, -19) and picture is not none
+  tab.reload()
+  expect tab.attribute(css("#picture-3 .beam.red > polyline:first-of-type"), "points") == picture
+}
