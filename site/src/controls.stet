@@ -26,7 +26,9 @@ pub view Controls() {
       high={max_tilt}
       on.set={game.nudge(tilt: value - game.aim.tilt)}
     />
-    <button id="flash" class="fire primary" on.click={game.fire()}><Icon name={icons.zap}/>"Flash"</button>
+    <button id="flash" class="fire primary" on.click={game.fire()}>
+      <Icon name={icons.zap}/>"Flash"
+    </button>
     <Timeline/>
   </section>
 }

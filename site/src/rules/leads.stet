@@ -5,7 +5,7 @@ import ./flash { Beam, Flash }
 import ./geometry { Course }
 import ./outcome { caught_in_all, is_lit }
 import ./puzzle { Puzzle }
-import ./ray { Ray }
+import ./ray { Ray, is_lost_fairly, is_turned_fairly }
 import ./spectrum { full_brightness }
 import ./stone { Stone }
 import ./target { Target, needed_brightness }
@@ -21,7 +21,11 @@ pub fn Look.place(self) -> Aim { Aim { spot: @cup.facet * spots_per_facet + @spo
 
 pub fn Look.beam(self, stone: Stone) -> Beam {
   claim result.color == @cup.color
-  claim every ray in result.rays { ray.fate is not :caught }
+  claim every ray in result.rays {
+    ray.fate is not :caught
+      and is_lost_fairly(ray, stone)
+      and is_turned_fairly(ray, @cup.color, stone)
+  }
 
   heading = (@place().entry(stone) - @cup.center).unit()
   Beam.shone(@cup.color, Course { from: @cup.center, heading }, stone)
