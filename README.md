@@ -43,7 +43,8 @@ the 1,600 spots that can be looked at, such as The Brilliant's red at 49%.
 ## Working back from a cup
 
 - Press a cup, on the bench or in the list, to look back from it. That doesn't move the lamp. Pressing
-  it again, Escape or changing stones stops looking back.
+  it again, Escape or changing stones stops looking back. A finger only has to land near a cup.
+  The page scrolls if it must, to show the bench, Look at, the leads and Flash together.
 - **Look at** picks one of the 50 entry spots on the cup's striped facet. It starts at the first, and
   stops at each end. Each cup keeps its spot until the page is reloaded.
 - A dashed beam of the cup's color runs from its center to that spot, and on as a flash's light would.
@@ -87,6 +88,10 @@ the 1,600 spots that can be looked at, such as The Brilliant's red at 49%.
 | No picture costs another, and an old aim never replaces a newer one. | A stone's picture is its newest good win, or else its newest good old aim, whatever else is kept. A new win is newer than every good one that its tab knows of for that stone, short of the year 20,000. A win is marked for removal only if it's of the stone just won, and that has a newer good one. | Reading damaged text. All that's done with the browser's storage, including full storage, tabs that save at once, and a killed browser. |
 | A picture shows the full fan of light. | Nothing. | Every ray is read back from the bench, the picture, the tray and the saved file. |
 | The list says why a cup stayed dark. | A finished flash's verdict is "lit" exactly when the cup is. Otherwise it's the first reason below that's true of the cup's color, or else a share that no other beats, with its exact size. | The words and figures that are shown, including how many degrees wide. Which rays count toward each share, and that only the glint gets away by no facet. |
+| A lead is never false. | A flash at a lead's aim puts a tenth of the cup's color in the cup. Each suggested aim is flashed to find that out, on every call. The leads are just the aims that pass, of those suggested by rays that left by a facet with a tenth of the beam. They're in order of brightness, and then Entry. | Finding the nearest spot and half degree, and whether that's in range. That the page lists those leads, and sets their aims. |
+| A cup's beam behaves as a flash's light does. | It has only the cup's color, its rays are turned, split and lost by the same rules, and none is caught. | That it runs from the cup's center to the spot, and that every ray is drawn. |
+| Looking back never lights or rings a cup, or earns or changes a picture. | The functions that choose a cup, move its spot and set the aim never call those that ring a cup or keep a win. The first two never set the aim. | That they stop a flash that's under way, and that no cup is lit while the beam shows. That the controls call just those functions. |
+| Best try lit the most cups. | Of the tries that it's given, none lit more and no later one as many. There's a best exactly when one lit a cup. An aim has a score exactly when it's among them, and the score is one of its own. | Which flashes become tries, at which stone, and counting their cups. |
 
 | The list says | When |
 |-|-|
@@ -108,11 +113,12 @@ earlier line, and then the lower facet. Light that was dropped for being faint i
 | 92% lost at a corner | All that corners took, including carbon's corners. |
 | 41% glanced off, and never went in | The glint. |
 
-The proofs cover site/src/rules/, and only calls that return. That a flash always ends, and never
+The proofs cover site/src/rules/ and those three functions, and only calls that return. That a flash always ends, and never
 panics, is only tested, though at every aim on every stone. A ray that turned more than 10,000 times
-would panic. All that the page draws and does is only tested too, including the three `tested claim`s in
-game.stet and ledger.stet. The geometry and optics are compared, ray by ray, with a model in
-rules/ray.tests that works in angles. The size and place of every facet's number are measured on five
+would panic. All else that the page draws and does is only tested too, including the five `tested claim`s in
+game.stet, ledger.stet and looking.stet. The geometry and optics are compared, ray by ray, with a model
+in rules/ray.tests that works in angles. So is the beam from every cup to every spot, and its leads are
+compared with a model in rules/leads.tests. The size and place of every facet's number are measured on five
 screens, and their colors were only judged by eye.
 
 A page test can't hear, so sound.tests gives the page a fake speaker, and checks which notes it's asked
@@ -132,10 +138,10 @@ race its tabs, and take its IndexedDB away.
 ## The code
 
 - site/src/rules/ has the optics, the tracing and the stones, with no state or views. Start at
-  optics.stet, then ray.stet and flash.stet.
+  optics.stet, then ray.stet, flash.stet and leads.stet.
 - site/src/drawing/ turns those values into SVG.
-- site/src/game.stet and collection.stet hold the game's state, and the files beside them are the
-  parts of the page.
+- site/src/game.stet, looking.stet, tries.stet and collection.stet hold the game's state, and the files
+  beside them are the parts of the page.
 
 It uses Stet's look, icons, dialog and shortcuts. It leaves out tabs, because the tray is a grid of
 pictures that changes the whole page and not one panel, and toasts, because the news of a flash has
