@@ -12,13 +12,6 @@ It's written in Stet, whose pages are experimental, and has been tried only in C
     stet prove
     stet release        # writes the site to site/dist
 
-## A question for the owner
-
-**Should a lead's entry stay on the facet that its ray left by?** The ticket says "the entry spot
-nearest to where it leaves", and that's what's done. Right beside a corner, that spot can be on the
-next facet, where a flash doesn't retrace the ray, so the lead is dropped. That costs a lead at 11 of
-the 1,600 spots that can be looked at, such as The Brilliant's red at 49%.
-
 ## What the owner has decided
 
 - **A glint lights no cup.** That's the light that bounces off the outside of the entry facet, even
@@ -26,6 +19,9 @@ the 1,600 spots that can be looked at, such as The Brilliant's red at 49%.
 - **Light under 0.5% of its color is dropped inside a stone.**
 - **A ray that hits a corner ends there.**
 - **Dragging Time to the end doesn't open the picture.**
+- **A lead's entry stays on the facet that its ray left by,** even where a spot on the next is nearer.
+- **A forgotten picture stays forgotten,** even after a reload, until its stone is solved again.
+- **No picture is forgotten unless the player presses "Forget it".**
 - **Pictures are to be kept safely.** Nothing that happens to one stone's picture costs a player
   another's, and neither a killed browser nor a second tab loses one.
 
@@ -46,21 +42,34 @@ the 1,600 spots that can be looked at, such as The Brilliant's red at 49%.
   it again, Escape or changing stones stops looking back. A finger only has to land near a cup.
   The page scrolls if it must, to show the bench, Look at, the leads and Flash together.
 - **Look at** picks one of the 50 entry spots on the cup's striped facet. It starts at the first, and
-  stops at each end. Each cup keeps its spot until the page is reloaded.
+  stops at each end. Each cup keeps its spot until the page is reloaded, or its stone is forgotten.
 - A dashed beam of the cup's color runs from its center to that spot, and on as a flash's light would.
   No cup catches it, and looking back never lights or rings a cup, or earns or changes a picture.
 - Each ray that has been inside the stone, and leaves with at least a tenth of the beam, suggests an
-  aim: the entry spot nearest to where it leaves, and the nearest half degree back along it. That's a
-  **lead** only if Angle can be set to it, and a flash there lights the cup. No nearby aim stands in.
+  aim: the nearest entry spot on the facet that it leaves by, and the nearest half degree back along it.
+  That's a **lead** only if Angle can be set to it, and a flash there lights the cup. No nearby aim
+  stands in.
 - Leads are listed brightest ray first, and in a tie by lower Entry. Each is also a ghost lamp on the
   rail. Pressing either sets the aim, and doesn't fire. Dragging from a ghost lamp swings the real
   one, which may be standing on it.
 - Flash hides the beam and the ghost lamps, and leaves the rest. Only choosing a cup or moving its
   spot shows them again, and that puts a flash aside just as moving the aim does.
 - A flash that the player fired is a **try** once it reaches its end, however it was aimed and however
-  it got there. The opening flash isn't one. Each stone keeps its tries until the page is reloaded.
+  it got there. The opening flash isn't one. Each stone keeps its tries until the page is reloaded,
+  or it's forgotten.
 - A lead whose aim has been tried says how many cups it lit. Once a try has lit a cup, **Best try** sets
   the aim to the one that lit the most, or in a tie the latest, and doesn't fire.
+
+## Forgetting a picture
+
+- **Forget**, on a stone's open picture, asks first. "Keep it" has the focus, and it or Escape goes back
+  to the picture and changes nothing.
+- "Forget it" closes the picture, and the stone is unsolved again. It stays on the bench as it was when
+  new: its first aim, no flash or afterglow, no cup chosen, every Look at at 1%, no tries and no hints.
+  Nothing fires, and the other stones keep all of theirs.
+- Solving it again earns a picture, which opens as a first one does.
+- If the browser can't save the change, the stone is still unsolved in that tab, and a warning says that
+  its picture may come back.
 
 ## How pictures are kept
 
