@@ -158,3 +158,11 @@ test "a winning lead lights no cup and changes no picture, even if its flash was
   tab.reload()
   expect tab.attribute(css("#picture-3 .beam.red > polyline:first-of-type"), "points") == picture
 }
+
+test "leads beside a corner are listed on the facet that their ray left by" {
+  tab = open_tab("/")
+  look_from(tab, "The Brilliant", "red", 49)
+  expect listed_leads(tab) == ["facet 1, 1% along, at -2.0°"]
+  look_from(tab, "The Brilliant", "green", 55)
+  expect listed_leads(tab) == ["facet 4, 99% along, at -44.5°", "facet 3, 37% along, at -44.5°"]
+}

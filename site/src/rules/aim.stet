@@ -57,9 +57,13 @@ pub fn Aim.shining_from(self, stone: Stone, point: Vector) -> Aim {
   Aim { spot: start.spot, tilt }
 }
 
-// The nearest aim to coming in along a course that leaves the stone, unless no tilt is that wide.
-pub fn aim_back_along(leaving: Course, stone: Stone) -> Aim? {
-  head_on = Aim { spot: 0, tilt: 0 }.entering_near(stone, leaving.from)
+// The nearest aim to coming in along a course that leaves by a facet, unless no tilt is that wide.
+pub fn aim_back_along(leaving: Course, facet: Int, stone: Stone) -> Aim? {
+  // Beside a corner, a spot on the next facet may be nearer, but a flash there bends another way.
+  claim if result is some(aim) { aim.spot.floor_div(spots_per_facet) == facet }
+
+  choices = List.filled_by(spots_per_facet, i => Aim { spot: facet * spots_per_facet + i, tilt: 0 })
+  head_on = try choices.min_by(aim => aim.entry(stone).distance_to(leaving.from))
   degrees = head_on.degrees_to(stone, head_on.entry(stone) + leaving.heading)
   Aim { spot: head_on.spot, tilt: try Tilt.of(try (degrees * 2.0).round().to_int()) }
 }

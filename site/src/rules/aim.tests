@@ -37,13 +37,13 @@ test "any aim's flash meets the stone at its entry" (aim: Aim) {
 test "going back along any aim's own line gives that aim" (spot: u8, tilt: Tilt) {
   aim = Aim { spot: spot % 200, tilt }
   leaving = Course { from: aim.entry(square), heading: aim.course(square).heading * -1.0 }
-  expect aim_back_along(leaving, square) == aim
+  expect aim_back_along(leaving, aim.facet(square), square) == aim
 }
 
 test "an angle is rounded to half a degree, and gives no aim if that's too wide" {
   (degrees, tilt) = each((0.24, some(0)), (-8.26, some(-17)), (85.24, some(170)), (85.26, none))
   side = each(1, -1)
   heading = Vector { y: -1.0 }.turned(degrees * F64(side))
-  found = aim_back_along(Course { from: Vector { x: -56.1, y: -100.0 }, heading }, square)
+  found = aim_back_along(Course { from: Vector { x: -56.1, y: -100.0 }, heading }, 0, square)
   expect found == tilt.map(it => Aim { spot: 10, tilt: it * side })
 }

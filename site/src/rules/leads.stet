@@ -47,7 +47,8 @@ pub fn leads_from(rays: [Ray], cup: Target, puzzle: Puzzle) -> List<Lead> {
   }
 
   claim every ray in rays {
-    if aim_back_along(ray.light.course, puzzle.stone) is some(aim)
+    if ray.light.exit_facet is some(facet)
+        and aim_back_along(ray.light.course, facet, puzzle.stone) is some(aim)
         and suggests(ray, aim, puzzle.stone)
         and would_light(aim, cup, puzzle) {
       any lead in result { lead.aim == aim }
@@ -67,9 +68,9 @@ spec fn would_light(aim: Aim, cup: Target, puzzle: Puzzle) -> Bool {
 
 // Only light that has been inside the stone leaves by a facet, so the glint suggests nothing.
 spec fn suggests(ray: Ray, aim: Aim, stone: Stone) -> Bool {
-  ray.light.exit_facet is not none
+  ray.light.exit_facet is some(facet)
     and 10 * ray.light.brightness >= full_brightness
-    and aim_back_along(ray.light.course, stone) == aim
+    and aim_back_along(ray.light.course, facet, stone) == aim
 }
 
 spec fn may_precede(first: Lead, second: Lead) -> Bool {
@@ -79,8 +80,8 @@ spec fn may_precede(first: Lead, second: Lead) -> Bool {
 
 fn lead_from(ray: Ray, cup: Target, puzzle: Puzzle) -> Lead? {
   light = ray.light
-  if light.exit_facet is none or light.brightness < needed_brightness { return none }
-  aim = try aim_back_along(light.course, puzzle.stone)
+  if light.brightness < needed_brightness { return none }
+  aim = try aim_back_along(light.course, try light.exit_facet, puzzle.stone)
 
   // Rounding moves the flash a little off the ray's path, which can be enough to miss the cup.
   if lights(aim, cup, puzzle) { Lead { aim, brightness: light.brightness } } else { none }

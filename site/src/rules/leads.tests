@@ -30,11 +30,25 @@ test "a ray that leaves wider than the Angle slider goes is no lead" {
   expect leads_at(1, :green, 35) == [(112, -16)]
 }
 
-test "beside a corner, the nearest spot may be on the next facet, and then gives no lead" {
+test "beside a corner, a lead stays on its ray's facet, though a spot on the next is nearer" {
   (gem, cup) = (puzzles[3].stone, puzzles[3].targets[0])
   rays = Look { cup, spot: 24 }.beam(gem).rays.filter(it => it.light.exit_facet == 0)
-  expect rays.any(it => aim_back_along(it.light.course, gem) == Aim { spot: 249, tilt: 67 })
-  expect not leads_at(3, :red, 49).any(((spot, _)) => spot == 0 or spot == 249)
+  expect rays.any(
+    it => Aim { spot: 0, tilt: 0 }.entering_near(gem, it.light.course.from).spot == 249
+  )
+  expect leads_at(3, :red, 49) == [(0, -4)]
+  expect leads_at(3, :green, 55) == [(199, -89), (118, -89)]
+}
+
+test "the 1,600 spots that can be looked at have 1,950 leads" {
+  var counts = List<Int>()
+  for number, chosen in puzzles {
+    for cup in chosen.targets {
+      for percent in 1..100 by 2 { counts.push(leads_at(number, cup.color, percent).size) }
+    }
+  }
+
+  expect counts.size == 1_600 and counts.sum() == 1_950
 }
 
 // No real beam has a tie, or a ray with just a tenth, so these rays are made up.
@@ -55,7 +69,7 @@ test "a tenth is bright enough, and a tie goes to the lower Entry" {
   expect leads_from(rays, cup, slab).map(lead => lead.aim.spot) == [27, 24, 26]
 }
 
-// A model from the ticket's words. It tries every spot and every half degree for the nearest.
+// A model from the ticket's words. It tries the facet's every spot, and every half degree.
 fn modeled_aims(rays: [Ray], cup: Target, chosen: Puzzle) -> List<Aim> {
   gem = chosen.stone
   var found = List<(Int, Int, Tilt)>()
@@ -63,7 +77,12 @@ fn modeled_aims(rays: [Ray], cup: Target, chosen: Puzzle) -> List<Aim> {
     has_been_inside = ray.light.turns > 1 and ray.fate is :escaped
     if not has_been_inside or ray.light.brightness < 100_000 { continue }
     course = ray.light.course
-    spot = nearest(0, gem.outline.edges.size * 50, it => {
+    facet = nearest(0, gem.outline.edges.size, it => {
+      edge = gem.outline.edges[it]
+      edge.normal().dot(course.from - edge.from).abs()
+    })
+
+    spot = nearest(facet * 50, facet * 50 + 50, it => {
       gem.outline.edges[it / 50].point_at(F64(it % 50 * 2 + 1) / 100.0).distance_to(course.from)
     })
 
