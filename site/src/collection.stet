@@ -32,14 +32,14 @@ pub live solved = puzzles.filter(it => winning_aim(it) is not none)
 
 live pictured = Map.of(puzzles, puzzle => {
   old_aims = [@old_text.value, @set_aside.value].filter_map(it => it.aims.get(puzzle.id))
-  (puzzle.id, pictured_aim(puzzle, @saved.all.values(), old_aims))
+  (puzzle.id, pictured_aim(puzzle, @saved.all.values(), old_aims, []))
 })
 
 pub fn winning_aim(chosen: Puzzle) -> Aim? { try @pictured.get(chosen.id) }
 
 pub fn keep(chosen: Puzzle, winner: Aim) {
   wins = @saved.all.values()
-  added = new_win(chosen, wins, winner, Clock.now()) else return
+  added = new_win(chosen, wins, [], winner, Clock.now()) else return
 
   // Full storage still lets a record be removed, so one goes only once a newer is on disk.
   if @saved.is_saved {
