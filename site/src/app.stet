@@ -1,4 +1,5 @@
 // The page's frame.
+import widgets/dialog
 import ./bench { Bench }
 import ./controls { Controls }
 import ./game
@@ -28,6 +29,7 @@ view Page() {
     <div class="stage"><Bench/></div>
     <div class="panel"><Controls/><Report/><LookBack/><Hints/><Showcase/></div>
     <div class="shelf"><Tray/><Ledger/><div class="row"><Help/><SoundSwitch/></div></div>
+    <dialog.ConfirmDialog/>
   </main>
 }
 
@@ -36,7 +38,7 @@ view Introduction() {
     <p class="eyebrow">
       "Stone {game.position + 1} of {puzzles.size} · {game.puzzle.stone.material.label}"
     </p>
-    <h2>{game.puzzle.name}</h2>
+    <h2 id="stone-name" tabindex="-1">{game.puzzle.name}</h2>
     <p>{game.puzzle.lesson}</p>
   </hgroup>
 }

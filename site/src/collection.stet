@@ -6,11 +6,12 @@ import ./rules/aim { Aim }
 import ./rules/puzzle { Puzzle }
 import ./rules/puzzles { puzzles }
 import ./rules/rescue { good_aims_in }
-import ./rules/winners { Win, new_win, pictured_aim }
+import ./rules/winners { Forgetting, Win, new_forgetting, new_win, pictured_aim }
 
 // Each win has a key of its own. A save that fails is tried again with the tab's next, and under
 // its stone's key it would then overwrite any newer win from another tab.
 live saved = storage.records<Win>("one-flash-wins")
+live forgettings = storage.records<Forgetting>("one-flash-forgettings")
 
 // Earlier versions of the page kept every aim in one text, and set it aside if it was damaged. Both
 // texts are only ever read.
@@ -27,19 +28,19 @@ fn read_collection(text: Str) -> Collection? {
   found
 }
 
-pub live is_loading = @saved.is_loading
+pub live is_loading = @saved.is_loading or @forgettings.is_loading
 pub live solved = puzzles.filter(it => winning_aim(it) is not none)
 
 live pictured = Map.of(puzzles, puzzle => {
   old_aims = [@old_text.value, @set_aside.value].filter_map(it => it.aims.get(puzzle.id))
-  (puzzle.id, pictured_aim(puzzle, @saved.all.values(), old_aims, []))
+  (puzzle.id, pictured_aim(puzzle, @saved.all.values(), old_aims, @forgettings.all.values()))
 })
 
 pub fn winning_aim(chosen: Puzzle) -> Aim? { try @pictured.get(chosen.id) }
 
 pub fn keep(chosen: Puzzle, winner: Aim) {
   wins = @saved.all.values()
-  added = new_win(chosen, wins, [], winner, Clock.now()) else return
+  added = new_win(chosen, wins, @forgettings.all.values(), winner, Clock.now()) else return
 
   // Full storage still lets a record be removed, so one goes only once a newer is on disk.
   if @saved.is_saved {
@@ -49,6 +50,11 @@ pub fn keep(chosen: Puzzle, winner: Aim) {
   }
 
   @saved.set("{chosen.id}-{added.time.ms()}", added)
+}
+
+pub fn forget(chosen: Puzzle) {
+  added = new_forgetting(chosen, @saved.all.values(), Clock.now())
+  @forgettings.set("{chosen.id}-{added.time.ms()}", added)
 }
 
 // Looks from `start` to the last stone, and then from the first.

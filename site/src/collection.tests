@@ -1,6 +1,6 @@
 import random
 import test_tabs { BrowserTab, css, open_blank_tab, open_tab, wait }
-import ./helpers { aim_at, flash_and_skip, lit_cups, readings }
+import ./helpers { aim_at, flash_and_skip, lit_cups, readings, solve }
 import ./rules/aim { Tilt }
 import ./rules/puzzles { puzzles }
 
@@ -151,13 +151,6 @@ test "a collection that a player has already saved keeps all nine pictures" {
 
 const with_damaged_kite = `{"aims":{"prism":{"spot":110,"tilt":-135},`
   + `"shard":{"spot":231,"tilt":-135},"kite":{"spot":10,"tilt":999}}}`
-
-fn solve(tab: BrowserTab, stone: Str, spot: Int, tilt: Int) {
-  tab.click(stone)
-  aim_at(tab, spot, tilt)
-  flash_and_skip(tab)
-  if tab.count(css("dialog")) > 0 { tab.click("Close") }
-}
 
 fn caption_of(tab: BrowserTab, stone: Str) -> Text {
   tab.click(stone)

@@ -1,5 +1,6 @@
 // The stone on the bench, how it's aimed at, and the flash that's going through it.
 import ./collection
+import ./hints
 import ./looking
 import ./rules/aim { Aim }
 import ./rules/flash { Flash }
@@ -56,8 +57,21 @@ tested claim if @is_all_lit { @puzzle.is_solved_by(@aim) }
 
 pub fn choose(next: Int) {
   if next == @position { return }
-  looking.stop()
   @position = next
+  clear_bench()
+}
+
+// Leaves the stone on the bench as it was when new.
+pub fn start_afresh() {
+  _ = @aims.swap_remove(@puzzle.id)
+  looking.clear_spots()
+  tries.clear()
+  hints.clear()
+  clear_bench()
+}
+
+fn clear_bench() {
+  looking.stop()
   @phase = :aiming
   @fired = none
   @followed = none

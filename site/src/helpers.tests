@@ -12,6 +12,20 @@ pub fn flash_and_skip(tab: BrowserTab) {
   tab.click("Skip to the end")
 }
 
+pub fn solve(tab: BrowserTab, stone: Str, spot: Int, tilt: Int) {
+  tab.click(stone)
+  aim_at(tab, spot, tilt)
+  flash_and_skip(tab)
+  if tab.count(css("dialog")) > 0 { tab.click("Close") }
+}
+
+// Forgets the picture of the stone that's on the bench.
+pub fn forget_it(tab: BrowserTab) {
+  if tab.count(css("dialog")) == 0 { tab.click("See its picture") }
+  tab.click("Forget")
+  tab.click("Forget it")
+}
+
 pub fn lit_cups(tab: BrowserTab) -> List<Text> { tab.texts(css(".cup.lit")) }
 
 // The values of the Entry and Angle sliders.

@@ -9,6 +9,8 @@ var taken = Map<Text, Int>()
 live count = @taken.get(game.puzzle.id) else 0
 pub live latest: Hint? = Hint.all.get(@count - 1)
 
+pub fn clear() { _ = @taken.swap_remove(game.puzzle.id) }
+
 pub view Hints() {
   <div>
     <button

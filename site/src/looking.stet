@@ -47,6 +47,8 @@ pub fn toggle(pressed: Target) {
 
 pub fn stop() { @cup = none }
 
+pub fn clear_spots() { @spots.retain(((id, _), _) => id != game.puzzle.id) }
+
 // A step past either end of the facet does nothing.
 pub fn move_spot(next: Int) {
   claim sound.ring never called and collection.keep never called

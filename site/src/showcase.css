@@ -1,5 +1,5 @@
 .showcase {
-  width: clamp(21rem, 100dvh - 12rem, 46rem);
+  width: clamp(28rem, 100dvh - 12rem, 46rem);
   max-width: calc(100vw - 1rem);
   max-height: calc(100dvh - 1rem);
   gap: 0.4rem;
@@ -11,5 +11,11 @@
 
 .showcase :global(.picture) { display: block; width: 100%; max-height: calc(100dvh - 11.5rem); }
 .showcase .row { justify-content: center; margin-top: 0.6rem; }
+.forget { color: var(--muted-foreground); font-weight: 400; }
 h2 { margin: 0; color: var(--brass); font: italic 1.6rem var(--font-heading); }
 p { margin: 0; color: var(--muted-foreground); }
+
+/* Here the buttons take two lines. */
+@media (max-width: 28rem) {
+  .showcase :global(.picture) { max-height: calc(100dvh - 14.75rem); }
+}

@@ -26,6 +26,7 @@ pub view Showcase() {
         <button class="ghost" on.click={game.show_picture(false)}>"Close"</button>
         <button on.click={download()}><Icon name={icons.download}/>"Save"</button>
         <NextStone autofocus/>
+        <Forget/>
       </div>
     </dialog.Dialog>
   }
@@ -37,6 +38,28 @@ view NextStone(...button) {
   <button class="primary" on.click={game.choose(next)} ...>
     "Next stone"<Icon name={icons.arrow_right}/>
   </button>
+}
+
+view Forget() {
+  action ask() {
+    skip if running
+
+    question = "Forget {game.puzzle.name}'s picture?"
+    if await dialog.confirm(
+      question,
+      accept: "Forget it",
+      decline: "Keep it",
+      is_destructive: true,
+    ) {
+      collection.forget(game.puzzle)
+      game.start_afresh()
+
+      // The button that opened the picture may have gone with it.
+      Window.focus("stone-name")
+    }
+  }
+
+  <button class="ghost forget" on.click={ask()}>"Forget"</button>
 }
 
 fn download() {

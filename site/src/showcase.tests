@@ -66,7 +66,7 @@ test "the next stone is the first unsolved one after this, going round from the 
 
 test "the whole picture and its buttons are in sight when it opens, on any screen" {
   set_time_limit(120s)
-  (width, height) = each((800, 360), (568, 320), (320, 568), (1152, 500), (1920, 1080))
+  (width, height) = each((800, 360), (568, 320), (320, 568), (375, 500), (1152, 500), (1920, 1080))
   tab = open_tab("/")
   tab.resize(width, height)
   aim_at(tab, 110, -135)

@@ -12,6 +12,8 @@ pub fn record(aim: Aim, cups_lit: Int) {
   @by_stone.get_or_insert(game.puzzle.id, []).push(Try { aim, cups_lit })
 }
 
+pub fn clear() { _ = @by_stone.swap_remove(game.puzzle.id) }
+
 // How an aim did, if it has been tried.
 pub fn score_at(aim: Aim) -> Text? { cups_lit_at(aim, @at_this_stone).map(score_words) }
 

@@ -1,0 +1,174 @@
+import test_tabs { BrowserTab, css, open_tab, wait }
+import ./helpers { aim_at, aim_of, flash_and_skip, forget_it, look_from, open_phone, solve }
+import ./rules/puzzles { puzzles }
+
+with test_tabs
+
+fn open_with_prism_solved() -> BrowserTab {
+  tab = open_tab("/")
+
+  // With no sound, this needs no Chromium.
+  tab.click("Sound on")
+  solve(tab, "The Prism", 110, -135)
+  tab
+}
+
+fn open_at_kites_picture() -> BrowserTab {
+  tab = open_with_prism_solved()
+  tab.click("The Kite")
+  aim_at(tab, 10, -35)
+  flash_and_skip(tab)
+  tab
+}
+
+fn expect_only_the_prism(tab: BrowserTab) {
+  expect tab.is_visible("1 of 9 stones solved") and tab.count(css("dialog")) == 0
+  expect tab.count(css(".picture")) == 1 and tab.count(css("#picture-1")) == 1
+  expect tab.count(css("[title='The Kite'] .outline")) == 1
+}
+
+test "Forget asks first, and Keep it or Escape changes nothing" {
+  tab = open_at_kites_picture()
+  for is_escape in [false, true] {
+    tab.click("Forget")
+    expect tab.is_visible("Forget The Kite's picture?") and tab.is_focused("Keep it")
+    if is_escape { tab.press("escape") } else { tab.click("Keep it") }
+    expect tab.count(css("dialog")) == 1 and tab.is_visible("The Kite, solved")
+    expect tab.is_focused("Forget")
+  }
+
+  tab.click("Close")
+  expect tab.is_visible("2 of 9 stones solved") and aim_of(tab) == (10, -35)
+  expect tab.is_visible("See its picture") and tab.is_visible("Best try: lit 2 of 2")
+  tab.reload()
+  expect tab.count(css("#picture-1, #picture-3")) == 2
+}
+
+test "a forgotten stone is unsolved, and on the bench as it was when new" {
+  tab = open_at_kites_picture()
+  tab.click("Close")
+  tab.click("Follow orange")
+  forget_it(tab)
+  wait(5s)
+  expect tab.texts(css("h2")) == ["The Kite"] and aim_of(tab) == (175, -30)
+  expect tab.is_visible("0 of 2 cups lit") and not tab.is_visible("See its picture")
+  expect tab.count(css(".tube i[style='height: 0%;']")) == 7 * 4
+  expect tab.count(css("#bench .fan, [aria-pressed='true']")) == 0 and tab.is_disabled("Time")
+  expect_only_the_prism(tab)
+  tab.reload()
+  expect_only_the_prism(tab)
+}
+
+test "solving a forgotten stone earns a picture, which opens as a first one does" {
+  tab = open_at_kites_picture()
+  tab.set_frame_rate(4)
+  forget_it(tab)
+  aim_at(tab, 42, -19)
+  tab.click("Flash")
+  tab.type("Time", "499")
+  expect tab.is_visible("2 of 2 cups lit") and tab.count(css("dialog")) == 0
+  tab.click("Flash")
+  wait(30s)
+  expect tab.texts(css("dialog p")) == ["One flash, in by facet 1 at -9.5°."]
+  tab.reload()
+  tab.click("The Kite")
+  tab.click("See its picture")
+  expect tab.texts(css("dialog p")) == ["One flash, in by facet 1 at -9.5°."]
+}
+
+test "forgetting clears that stone's hints, tries and cups, and no other's" {
+  tab = open_with_prism_solved()
+  look_from(tab, "The Shard", "green", 35)
+  tab.click("Hint")
+  aim_at(tab, 112, -16)
+  flash_and_skip(tab)
+  look_from(tab, "The Kite", "indigo", 31)
+  for _ in 0..2 { tab.click("Hint") }
+  look_from(tab, "The Kite", "orange", 15)
+  tab.click(css(".lead"))
+  flash_and_skip(tab)
+  forget_it(tab)
+  expect not tab.has_text(css(".panel"), "Try") and not tab.has_text(css(".panel"), "Best try")
+  expect tab.count(css("#look-back, [aria-pressed='true']")) == 0
+  for (color, reading) in [("orange", "facet 3, 1% along"), ("indigo", "facet 2, 1% along")] {
+    tab.click("Look back from {color}")
+    expect tab.texts(css("#look-back .reading")) == [reading]
+  }
+
+  tab.click("Hint")
+  expect tab.texts(css(".hint")) == ["Try going in by facet 1."]
+  tab.click("The Shard")
+  expect tab.texts(css(".hint")) == ["Try going in by facet 5."] and aim_of(tab) == (112, -16)
+  expect tab.is_visible("Best try: lit 1 of 3")
+  tab.click("Look back from green")
+  expect tab.texts(css("#look-back .reading")) == ["facet 3, 35% along"]
+}
+
+test "a winning flash that's under way behind the picture doesn't bring it back" {
+  tab = open_at_kites_picture()
+  tab.set_frame_rate(4)
+  tab.click("Close")
+  tab.click("Flash")
+  forget_it(tab)
+  wait(30s)
+  expect_only_the_prism(tab)
+  expect not tab.has_text(css(".panel"), "Best try")
+}
+
+test "a collection with a stone forgotten isn't complete, and leads back to that stone" {
+  set_time_limit(120s)
+  tab = open_with_prism_solved()
+  for it in puzzles[1..] { solve(tab, it.name, it.answer.spot, it.answer.tilt) }
+  tab.click("The Feather")
+  tab.click("See its picture")
+  expect tab.has_text(css("dialog"), "Your collection is complete.")
+  forget_it(tab)
+  expect tab.is_visible("8 of 9 stones solved")
+  tab.click("The Prism")
+  tab.click("See its picture")
+  expect tab.texts(css("dialog p")) == ["One flash, in by facet 3 at -67.5°."]
+  tab.click("Next stone")
+  expect tab.texts(css("h2")) == ["The Feather"]
+  tab.reload()
+  expect tab.texts(css("h2")) == ["The Feather"]
+}
+
+test "a picture can be forgotten by keyboard, and Enter pressed again does no harm" {
+  tab = open_at_kites_picture()
+  for key in ["tab", "enter", "enter"] { tab.press(key) }
+  expect tab.is_focused("Forget") and tab.count(css("#picture-3")) == 1
+  for key in ["enter", "tab", "enter", "enter"] { tab.press(key) }
+  expect_only_the_prism(tab)
+  expect tab.is_focused(css("h2")) and tab.is_disabled("Time")
+  tab.press("d")
+  expect aim_of(tab) == (176, -30)
+}
+
+fn expect_whole(tab: BrowserTab, parts: Str, count: Int) {
+  boxes = tab.bounding_boxes(css(parts))
+  expect boxes.size == count and not tab.overflows_horizontally(css("dialog, {parts}"))
+  for i, box in boxes {
+    expect box.x >= 0.0 and box.x + box.width <= 390.0
+    expect box.y >= 0.0 and box.y + box.height <= 844.0
+    expect not boxes[..i].any(other => other.overlaps(box))
+  }
+}
+
+test "on a phone, the four buttons, the question and its two are whole, and can be tapped" {
+  tab = open_phone()
+  tab.tap("The Peppered Pear")
+  aim_at(tab, 42, 33)
+  flash_and_skip(tab)
+  expect tab.texts(css("dialog button")) == ["Close", "Save", "Next stone", "Forget"]
+  expect_whole(tab, "#picture-0, dialog h2, dialog p, dialog button", 7)
+  first_tap = tab.bounding_box("Forget")
+  tab.tap("Forget")
+  expect tab.is_visible("Forget The Peppered Pear's picture?")
+  expect_whole(tab, ".confirm h2, .confirm button", 3)
+
+  // A double tap can't answer the question.
+  expect not tab.bounding_box("Forget it").overlaps(first_tap)
+  tab.tap("Forget it")
+  expect tab.is_visible("0 of 9 stones solved")
+  expect_whole(tab, "#bench", 1)
+}
