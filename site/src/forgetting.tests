@@ -172,3 +172,24 @@ test "on a phone, the four buttons, the question and its two are whole, and can 
   expect tab.is_visible("0 of 9 stones solved")
   expect_whole(tab, "#bench", 1)
 }
+
+test "a picture that another tab forgets closes, with its question, and its next opens as a first" {
+  tab = open_at_kites_picture()
+  if each(false, true) { tab.click("Forget") }
+  other = open_tab("/")
+  other.click("The Kite")
+  forget_it(other)
+  expect_only_the_prism(tab)
+
+  // Watching the flash that won it isn't solving it again.
+  for time in ["5", "500"] { tab.type("Time", time) }
+  tab.click("Skip to the end")
+  expect tab.is_visible("2 of 2 cups lit")
+  expect_only_the_prism(tab)
+
+  tab.click("Flash")
+  tab.type("Time", "499")
+  expect tab.is_visible("2 of 9 stones solved") and tab.count(css("dialog")) == 0
+  tab.click("Skip to the end")
+  expect tab.is_visible("The Kite, solved")
+}

@@ -26,7 +26,7 @@ pub view Showcase() {
         <button class="ghost" on.click={game.show_picture(false)}>"Close"</button>
         <button on.click={download()}><Icon name={icons.download}/>"Save"</button>
         <NextStone autofocus/>
-        <Forget/>
+        <button class="ghost forget" on.click={ask_to_forget()}>"Forget"</button>
       </div>
     </dialog.Dialog>
   }
@@ -40,26 +40,25 @@ view NextStone(...button) {
   </button>
 }
 
-view Forget() {
-  action ask() {
-    skip if running
+action ask_to_forget() {
+  skip if running
 
-    question = "Forget {game.puzzle.name}'s picture?"
-    if await dialog.confirm(
-      question,
-      accept: "Forget it",
-      decline: "Keep it",
-      is_destructive: true,
-    ) {
-      collection.forget(game.puzzle)
-      game.start_afresh()
+  question = "Forget {game.puzzle.name}'s picture?"
+  if await dialog.confirm(question, accept: "Forget it", decline: "Keep it", is_destructive: true) {
+    collection.forget(game.puzzle)
+    game.start_afresh()
 
-      // The button that opened the picture may have gone with it.
-      Window.focus("stone-name")
-    }
+    // The button that opened the picture may have gone with it.
+    Window.focus("stone-name")
   }
+}
 
-  <button class="ghost forget" on.click={ask()}>"Forget"</button>
+// Another tab can forget the open picture. Left open, the stone's next would show before its time.
+task close_forgotten_picture {
+  run while game.is_showing_picture and not collection.solved.has(game.puzzle)
+
+  ask_to_forget.stop()
+  game.show_picture(false)
 }
 
 fn download() {
