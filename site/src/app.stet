@@ -1,6 +1,7 @@
 // The page's frame.
 import widgets/dialog
 import ./bench { Bench }
+import ./collection
 import ./controls { Controls }
 import ./game
 import ./help { Help }
@@ -40,5 +41,10 @@ view Introduction() {
     </p>
     <h2 id="stone-name" tabindex="-1">{game.puzzle.name}</h2>
     <p>{game.puzzle.lesson}</p>
+    for stone in collection.may_come_back {
+      <p class="alert warning" role="alert">
+        "This browser couldn't save the change, so {stone.name}'s picture may come back."
+      </p>
+    }
   </hgroup>
 }

@@ -11,7 +11,10 @@ import ./rules/winners { Forgetting, Win, new_forgetting, new_win, pictured_aim 
 // Each win has a key of its own. A save that fails is tried again with the tab's next, and under
 // its stone's key it would then overwrite any newer win from another tab.
 live saved = storage.records<Win>("one-flash-wins")
-live forgettings = storage.records<Forgetting>("one-flash-forgettings")
+live forgettings = storage.records<Forgetting>("one-flash-forgettings", shows_notice: false)
+
+// This tab's forgettings that the browser has refused, or is slow to save.
+var in_doubt: List<Forgetting> = []
 
 // Earlier versions of the page kept every aim in one text, and set it aside if it was damaged. Both
 // texts are only ever read.
@@ -30,6 +33,10 @@ fn read_collection(text: Str) -> Collection? {
 
 pub live is_loading = @saved.is_loading or @forgettings.is_loading
 pub live solved = puzzles.filter(it => winning_aim(it) is not none)
+
+pub live may_come_back = puzzles.filter(puzzle => {
+  not @solved.has(puzzle) and @in_doubt.any(it => it.puzzle_id == puzzle.id)
+})
 
 live pictured = Map.of(puzzles, puzzle => {
   old_aims = [@old_text.value, @set_aside.value].filter_map(it => it.aims.get(puzzle.id))
@@ -50,11 +57,34 @@ pub fn keep(chosen: Puzzle, winner: Aim) {
   }
 
   @saved.set("{chosen.id}-{added.time.ms()}", added)
+
+  // That tries any unsaved win again, which mustn't outlast the forgetting that undid it.
+  for forgetting in @in_doubt { save(forgetting) }
 }
 
-pub fn forget(chosen: Puzzle) {
+pub action forget(take chosen: Puzzle) {
+  overlap if running
+
   added = new_forgetting(chosen, @saved.all.values(), Clock.now())
-  @forgettings.set("{chosen.id}-{added.time.ms()}", added)
+  save(added)
+  await race(
+    () => await until @forgettings.is_saved or @forgettings.has_failed,
+    () => await sleep(3s),
+  )
+  if not @forgettings.is_saved {
+    @in_doubt.push(added)
+    await until @forgettings.is_saved
+    @in_doubt.retain(it => it != added)
+  }
+
+  // If the wins went any sooner, an old aim could come back in their place.
+  for key, win in copy @saved.all {
+    if added.undoes(win) { @saved.remove(key) }
+  }
+}
+
+fn save(forgetting: Forgetting) {
+  @forgettings.set("{forgetting.puzzle_id}-{forgetting.time.ms()}", forgetting)
 }
 
 // Looks from `start` to the last stone, and then from the first.

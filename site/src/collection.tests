@@ -1,6 +1,6 @@
 import random
 import test_tabs { BrowserTab, css, open_blank_tab, open_tab, wait }
-import ./helpers { aim_at, flash_and_skip, lit_cups, readings, solve }
+import ./helpers { aim_at, flash_and_skip, forget_it, lit_cups, readings, solve }
 import ./rules/aim { Tilt }
 import ./rules/puzzles { puzzles }
 
@@ -304,6 +304,82 @@ test "wins that can't be saved don't cost the picture that was" {
   expect_picture(tab, 0, -136)
   tab.reload()
   expect_picture(tab, 0, -135)
+}
+
+fn warnings(tab: BrowserTab) -> List<Text> { tab.texts(css("#introduction .warning")) }
+
+test "forgetting a picture leaves no earlier win or old aim to show in its place" {
+  tab = open_tab("/")
+  tab.store(:local, each("one-flash", "one-flash.unread"), with_damaged_kite)
+  for tilt in [-134, -136] { solve(tab, "The Prism", 110, tilt) }
+  forget_it(tab)
+  wait(5s)
+  expect warnings(tab).is_empty()
+  tab.reload()
+  expect_picture(tab, 0, none)
+  expect_picture(tab, 1, -135)
+}
+
+test "a picture can be forgotten and won again, even if the clock has been put back" {
+  tab = open_tab("/")
+  later = `{"puzzle_id":"prism","aim":{"spot":110,"tilt":-135},"time":"2999-01-01T00:00:00Z"}`
+  store_win(tab, "prism-1", later)
+  forget_it(tab)
+  expect tab.stored_file("one-flash-wins/prism-1") is none
+  store_win(tab, "prism-1", later)
+  tab.reload()
+  expect_picture(tab, 0, none)
+  solve(tab, "The Prism", 110, -134)
+  tab.reload()
+  expect_picture(tab, 0, -134)
+}
+
+test "a forgetting that can't be saved holds in its tab, with a warning, until the next win saves it" {
+  tab = open_tab("/")
+  tab.store(:local, "one-flash", `{"aims":{"prism":{"spot":110,"tilt":-135}}}`)
+  solve(tab, "The Prism", 110, -134)
+  tab.set_storage_full(true)
+  forget_it(tab)
+  tab.click("The Shard")
+  expect_picture(tab, 0, none)
+  expect warnings(tab)
+    == ["This browser couldn't save the change, so The Prism's picture may come back."]
+
+  tab.set_storage_full(false)
+  is_retried = each(false, true)
+  if is_retried { solve(tab, "The Kite", 10, -35) }
+  expect warnings(tab).is_empty() == is_retried
+  tab.reload()
+  expect_picture(tab, 0, if is_retried { none } else { -134 })
+}
+
+test "a win that's saved late doesn't bring back a picture that was forgotten since" {
+  (first, second) = (open_tab("/"), open_tab("/"))
+  solve(first, "The Prism", 110, -135)
+  wait(1s)
+  second.set_storage_full(true)
+  solve(second, "The Prism", 110, -134)
+  second.set_storage_full(false)
+  wait(1s)
+  forget_it(first)
+  expect_picture(second, 0, none)
+  solve(second, "The Kite", 10, -35)
+  first.reload()
+  expect_picture(first, 0, none)
+}
+
+test "a forgetting that's saved late doesn't take a picture that was won since" {
+  (first, second) = (open_tab("/"), open_tab("/"))
+  solve(first, "The Prism", 110, -135)
+  first.set_storage_full(true)
+  forget_it(first)
+  first.set_storage_full(false)
+  wait(1s)
+  solve(second, "The Prism", 110, -134)
+  expect warnings(first).is_empty()
+  solve(first, "The Kite", 10, -35)
+  second.reload()
+  expect_picture(second, 0, -134)
 }
 
 // `unsaved_in` is the one tab that knows of a win that hasn't been saved.
