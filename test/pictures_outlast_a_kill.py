@@ -5,13 +5,10 @@ import tempfile
 import time
 
 sys.dont_write_bytecode = True
-from support.chromium import Browser, Tab, serve_site
+from support.chromium import HAS_SAVED, Browser, Tab, serve_site
 
 WINS = [("The Prism", 110, -135), ("The Shard", 231, -135), ("The Kite", 10, -35),
         ("The Brilliant", 6, -1)]
-
-# A page asks before it's closed for as long as it has a save on the way to the disk.
-HAS_SAVED = "dispatchEvent(new Event('beforeunload', { cancelable: true }))"
 
 
 def win_and_kill(address, profile, wins):

@@ -4,11 +4,9 @@ import sys
 import tempfile
 
 sys.dont_write_bytecode = True
-from support.chromium import Browser, Tab, serve_site
+from support.chromium import NEVER_ANSWERS, REFUSES, Browser, Tab, serve_site
 
 OLD_COLLECTION = """localStorage['one-flash'] = '{"aims":{"prism":{"spot":110,"tilt":-135}}}';"""
-REFUSES = "indexedDB.open = () => { throw new DOMException('refused', 'SecurityError') }"
-NEVER_ANSWERS = "indexedDB.open = () => new EventTarget()"
 
 site = serve_site()
 for fault in [REFUSES, NEVER_ANSWERS]:
@@ -20,3 +18,6 @@ for fault in [REFUSES, NEVER_ANSWERS]:
             tab.expect_text("2 of 9 stones solved")
             if fault == REFUSES:
                 tab.expect_text("couldn't be saved")
+            tab.run("await press('Close'); await ask_to_forget('The Prism'); await press('Forget it')")
+            tab.expect_text("1 of 9 stones solved")
+            tab.expect_text("picture may come back")

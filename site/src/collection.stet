@@ -24,6 +24,18 @@ Collection is Json
 live old_text = storage.slot("one-flash", Collection {}, from_text: read_collection)
 live set_aside = storage.slot("one-flash.unread", Collection {}, from_text: read_collection)
 
+// Old aims still show when the records can't be read, so the ids of the stones that have ever been
+// forgotten are copied to beside them. If a crash or another tab loses one, it's copied again.
+live struck_out = storage.slot("one-flash.forgotten", List<Text>(), shows_notice: false)
+
+task strike_out_old_aims {
+  restart on @forgettings.all, @struck_out.value
+
+  for id in @forgettings.all.values().map(it => it.puzzle_id) {
+    if not @struck_out.value.has(id) { @struck_out.change(ids => ids.push(id)) }
+  }
+}
+
 // Damage can leave text that still reads as a collection, but with aims missing.
 fn read_collection(text: Str) -> Collection? {
   var found = json.decode_saved<Collection>(text) catch _ { Collection {} }
@@ -39,7 +51,8 @@ pub live may_come_back = puzzles.filter(puzzle => {
 })
 
 live pictured = Map.of(puzzles, puzzle => {
-  old_aims = [@old_text.value, @set_aside.value].filter_map(it => it.aims.get(puzzle.id))
+  var old_aims = [@old_text.value, @set_aside.value].filter_map(it => it.aims.get(puzzle.id))
+  if @struck_out.value.has(puzzle.id) { old_aims.clear() }
   (puzzle.id, pictured_aim(puzzle, @saved.all.values(), old_aims, @forgettings.all.values()))
 })
 

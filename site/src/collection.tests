@@ -320,6 +320,24 @@ test "forgetting a picture leaves no earlier win or old aim to show in its place
   expect_picture(tab, 1, -135)
 }
 
+test "damage to a forgetting, or to its copy, brings no picture back" {
+  tab = open_tab("/")
+  tab.store(:local, "one-flash", with_damaged_kite)
+  later = `{"puzzle_id":"prism","aim":{"spot":110,"tilt":-134},"time":"2100-01-01T00:00:00Z"}`
+  store_win(tab, "prism-1", later)
+  forget_it(tab)
+  tab.store(:local, "one-flash.forgotten", "nonsense")
+  tab.reload()
+  expect_picture(tab, 0, none)
+
+  key = "one-flash-forgettings/prism-4102444800000"
+  expect tab.stored_file(key) is not none
+  tab.store_file(key, "nonsense".bytes)
+  tab.reload()
+  expect_picture(tab, 0, none)
+  expect_picture(tab, 1, -135)
+}
+
 test "a picture can be forgotten and won again, even if the clock has been put back" {
   tab = open_tab("/")
   later = `{"puzzle_id":"prism","aim":{"spot":110,"tilt":-135},"time":"2999-01-01T00:00:00Z"}`

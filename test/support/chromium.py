@@ -27,7 +27,16 @@ async function aim(stone, spot, tilt) {
   await press(stone); await slide('Entry', spot); await slide('Angle', tilt)
 }
 async function flash() { await press('Flash'); await press('Skip to the end') }
+async function ask_to_forget(stone) {
+  await press(stone); await press('See its picture'); await press('Forget')
+}
 """
+
+# A page asks before it's closed for as long as it has a save on the way to the disk.
+HAS_SAVED = "dispatchEvent(new Event('beforeunload', { cancelable: true }))"
+
+REFUSES = "indexedDB.open = () => { throw new DOMException('refused', 'SecurityError') }"
+NEVER_ANSWERS = "indexedDB.open = () => new EventTarget()"
 
 
 class QuietHandler(http.server.SimpleHTTPRequestHandler):
