@@ -400,46 +400,64 @@ test "a forgetting that's saved late doesn't take a picture that was won since" 
   expect_picture(second, 0, -134)
 }
 
-// `unsaved_in` is the one tab that knows of a win that hasn't been saved.
-data ModelWin { number: Int, tilt: Int, unsaved_in: Int? }
+// A win, or with no tilt a forgetting. Until it's saved, only the tab `unsaved_in` knows of it.
+data Change { number: Int, tilt: Int?, unsaved_in: Int? }
 
-test "each tab shows each stone's newest picture, whatever tabs win, reload or can't save" {
+fn add_change(edit changes: List<Change>, added: Change, is_full: Bool) {
+  changes.push(added)
+
+  // A save that works takes that tab's earlier changes with it.
+  for edit change in changes {
+    if not is_full and change.unsaved_in == added.unsaved_in { change.unsaved_in = none }
+  }
+}
+
+fn modeled_tilt(changes: [Change], tab: Int, number: Int) -> Int? {
+  (try changes.last_where(it => it.number == number and (it.unsaved_in else tab) == tab)).tilt
+}
+
+test "each tab shows each stone's newest picture, whatever tabs win, forget, reload or can't save" {
   set_time_limit(120s)
   var dice = random.new(each(0..8))
   tabs = [open_tab("/"), open_tab("/")]
 
   // With no sound, this needs no Chromium.
   tabs[0].click("Sound on")
-  var wins = List<ModelWin>(), is_full = false
-  for _ in 0..30 {
+  var changes = List<Change>(), is_full = false
+  for _ in 0..36 {
     at = dice.below(2)
     wait(1s)
-    match dice.below(8) {
+    match dice.below(10) {
       0 | 1 => {
         is_full = not is_full
         for tab in tabs { tab.set_storage_full(is_full) }
       }
       2 => {
         tabs[at].reload()
-        wins.retain(it => it.unsaved_in != at)
+        changes.retain(it => it.unsaved_in != at)
+      }
+      3 | 4 => {
+        number = dice.below(2)
+        if modeled_tilt(changes, at, number) is none { continue }
+        tabs[at].click(puzzles[number].name)
+        forget_it(tabs[at])
+        add_change(edit changes, Change { number, tilt: none, unsaved_in: at }, is_full)
       }
       else => {
         (number, offset) = (dice.below(2), dice.below(3) - 1)
         answer = puzzles[number].answer
         solve(tabs[at], puzzles[number].name, answer.spot, answer.tilt + offset)
-        wins.push(ModelWin { number, tilt: answer.tilt + offset, unsaved_in: at })
-
-        // A save that works takes that tab's earlier wins with it.
-        for edit win in wins {
-          if not is_full and win.unsaved_in == at { win.unsaved_in = none }
-        }
+        add_change(
+          edit changes,
+          Change { number, tilt: answer.tilt + offset, unsaved_in: at },
+          is_full,
+        )
       }
     }
 
     for i, tab in tabs {
       for number in 0..2 {
-        known = wins.filter(it => it.number == number and (it.unsaved_in else i) == i)
-        expect_picture(tab, number, known.last()?.tilt)
+        expect_picture(tab, number, modeled_tilt(changes, i, number))
       }
     }
   }
