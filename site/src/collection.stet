@@ -26,13 +26,16 @@ live set_aside = storage.slot("one-flash.unread", Collection {}, from_text: read
 
 // Old aims still show when the records can't be read, so the ids of the stones that have ever been
 // forgotten are copied to beside them. If a crash or another tab loses one, it's copied again.
-live struck_out = storage.slot("one-flash.forgotten", List<Text>(), shows_notice: false)
+data StruckOut { ids: List<Text> = [] }
+StruckOut is Json
+
+live struck_out = storage.slot("one-flash.forgotten", StruckOut {}, shows_notice: false)
 
 task strike_out_old_aims {
   restart on @forgettings.all, @struck_out.value
 
   for id in @forgettings.all.values().map(it => it.puzzle_id) {
-    if not @struck_out.value.has(id) { @struck_out.change(ids => ids.push(id)) }
+    if not @struck_out.value.ids.has(id) { @struck_out.change(it => it.ids.push(id)) }
   }
 }
 
@@ -52,7 +55,7 @@ pub live may_come_back = puzzles.filter(puzzle => {
 
 live pictured = Map.of(puzzles, puzzle => {
   var old_aims = [@old_text.value, @set_aside.value].filter_map(it => it.aims.get(puzzle.id))
-  if @struck_out.value.has(puzzle.id) { old_aims.clear() }
+  if @struck_out.value.ids.has(puzzle.id) { old_aims.clear() }
   (puzzle.id, pictured_aim(puzzle, @saved.all.values(), old_aims, @forgettings.all.values()))
 })
 
