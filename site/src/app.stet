@@ -18,6 +18,9 @@ import ./tray { Tray }
 
 with Speaker = WebAudio {}
 
+// No picture is forgotten unless the player has said yes to a question.
+claim before collection.forget(_) { dialog.confirm returned true }
+
 view Page() {
   if not game.has_opened { return }
 

@@ -63,6 +63,8 @@ pub fn choose(next: Int) {
 
 // Leaves the stone on the bench as it was when new.
 pub fn start_afresh() {
+  claim start_flash never called and collection.keep never called
+
   _ = @aims.swap_remove(@puzzle.id)
   looking.clear_spots()
   tries.clear()

@@ -12,7 +12,7 @@ pub data Forgetting { puzzle_id: Text, time: Moment }
 pub Forgetting is Json
 
 pub fn Forgetting.undoes(self, win: Win) -> Bool {
-  claim result == (win.puzzle_id == @puzzle_id and win.time <= @time)
+  claim result == not is_standing(win, [self])
 
   win.puzzle_id == @puzzle_id and win.time <= @time
 }
@@ -39,6 +39,15 @@ pub fn pictured_aim(
   // One good aim that hasn't been forgotten is enough for a picture, whatever is kept beside it.
   claim (result is not none) == (has_win or has_old_aim)
   claim if result is some(aim) { puzzle.is_solved_by(aim) }
+
+  // A forgotten picture never comes back. Only a win since then can give the stone another.
+  claim every it in forgettings {
+    if it.puzzle_id == puzzle.id and result is some(aim) {
+      any win in wins {
+        win.puzzle_id == puzzle.id and win.aim == aim and win.time > it.time
+      }
+    }
+  }
 
   // An old aim never replaces a newer picture.
   claim if has_win {
