@@ -69,7 +69,9 @@ It's written in Stet, whose pages are experimental, and has been tried only in C
   Nothing fires, and the other stones keep all of theirs.
 - Solving it again earns a picture, which opens as a first one does.
 - If the browser can't save the change, the stone is still unsolved in that tab, and a warning says that
-  its picture may come back.
+  its picture may come back. The warning also shows if a save has taken three seconds, and it goes once
+  the change is saved or the stone is solved again.
+- Other tabs lose the picture too, and close it if it's open, but keep their own aim, hints and tries.
 
 ## How pictures are kept
 
@@ -78,8 +80,14 @@ It's written in Stet, whose pages are experimental, and has been tried only in C
 - A picture that can't be saved stays while its tab is open, with a warning, unless that stone is
   solved again. It's tried again with that tab's next win, and until then the browser asks before
   the tab is closed.
+- Each forgetting is a record too, which is never removed. It undoes its stone's old aims, and every win
+  up to that moment, even one that another tab saves later. Once it's on disk, those wins are removed.
+- A forgetting that can't be saved is tried again with that tab's next win or forgetting. Between tabs
+  that can't yet see each other's changes, the device's clock says which came first.
 - Collections from earlier versions, under `one-flash` and `one-flash.unread`, are read an aim at a
-  time, and never changed. An aim there shows only if its stone has no newer good one.
+  time, and never changed. An aim there shows only if its stone has no newer good one, and has
+  never been forgotten. Those stones' ids are copied to `one-flash.forgotten`, for when the records
+  can't be read.
 - The page appears once the records have been read, or after three seconds if the browser is silent.
 
 ## The rules, and what's proved
@@ -93,11 +101,13 @@ It's written in Stet, whose pages are experimental, and has been tried only in C
 | Those materials are the ones on each side of the edge. | A ray that isn't caught or lost is turned by the nearest edge that its line is found to cross, and is gone only if there's none. The near material is the ray's own. The far one is what's found just beyond that edge: air outside the outline, or else the topmost layer or flaw, or else the stone. Light that passes is then in the far one. | Finding where a line crosses an edge, and whether a point is inside a shape. That "just beyond" never steps over a thin crack. That outlines are convex, so that light on its way to a cup can't meet the stone again. |
 | Light is lost for only three reasons. | A ray is lost exactly when it has under 0.5% of its color and hasn't left the stone, meets an edge within 0.0001 of a corner, or finds carbon beyond it, and it records the first of those that's true. Light that a facet has let out, with nothing in its way, is never lost. | The same geometry. |
 | A stone is solved only when every cup is lit. | An aim solves a stone exactly when a tenth of every cup's color is caught. | That the page says so at the right moment. That every stone can be solved. That every aim lights the cups that it always has, by a checksum. |
-| Only an aim that solves a stone earns a picture. | An aim makes a win exactly when it solves its stone. A stone has a picture exactly when one of the wins or old aims that were read for it solves it. | That the page goes by those rules. |
-| No picture costs another, and an old aim never replaces a newer one. | A stone's picture is its newest good win, or else its newest good old aim, whatever else is kept. A new win is newer than every good one that its tab knows of for that stone, short of the year 20,000. A win is marked for removal only if it's of the stone just won, and that has a newer good one. | Reading damaged text. All that's done with the browser's storage, including full storage, tabs that save at once, and a killed browser. |
+| Only an aim that solves a stone earns a picture. | An aim makes a win exactly when it solves its stone. A stone has a picture exactly when one of the wins or old aims that were read for it solves it, and hasn't been forgotten. | That the page goes by those rules. |
+| No picture costs another, and an old aim never replaces a newer one. | Unless that has been forgotten, a stone's picture is its newest good win, or else its newest good old aim, whatever else is kept. A new win is newer than every good one that its tab knows of for that stone, short of the year 20,000. A win is marked for removal only if it's of the stone just won, and that has a newer good one, or if it's of the stone just forgotten, and no later than that. | Reading damaged text. All that's done with the browser's storage, including full storage, tabs that save at once, and a killed browser. |
+| A forgotten picture stays forgotten until its stone is solved again. | Given a forgetting, its stone has a picture exactly when it has a good win that's later than all its forgettings. A new forgetting undoes every good win that its tab knows of for that stone, and a new win is later than every forgetting that its tab knows of, short of the year 20,000. Another stone's forgettings make no difference. | That forgettings are saved and read back, with full storage, damage, several tabs, a killed browser and no IndexedDB. The warning. |
+| No picture is forgotten unless "Forget it" is pressed. | The page calls the function that forgets only after a yes to a question. Starting a stone afresh never calls the functions that start a flash or keep a win. | The question's words, that the yes is "Forget it", and that it's the open picture that goes. That nothing else makes a forgetting. All that's cleared from the bench. |
 | A picture shows the full fan of light. | Nothing. | Every ray is read back from the bench, the picture, the tray and the saved file. |
 | The list says why a cup stayed dark. | A finished flash's verdict is "lit" exactly when the cup is. Otherwise it's the first reason below that's true of the cup's color, or else a share that no other beats, with its exact size. | The words and figures that are shown, including how many degrees wide. Which rays count toward each share, and that only the glint gets away by no facet. |
-| A lead is never false. | A flash at a lead's aim puts a tenth of the cup's color in the cup. Each suggested aim is flashed to find that out, on every call. The leads are just the aims that pass, of those suggested by rays that left by a facet with a tenth of the beam. They're in order of brightness, and then Entry. | Finding the nearest spot and half degree, and whether that's in range. That the page lists those leads, and sets their aims. |
+| A lead is never false. | A flash at a lead's aim puts a tenth of the cup's color in the cup. Each suggested aim is flashed to find that out, on every call. The leads are just the aims that pass, of those suggested by rays that left by a facet with a tenth of the beam. Each enters by the facet that its ray left by. They're in order of brightness, and then Entry. | Finding that facet's nearest spot and the nearest half degree, and whether that's in range. That the page lists those leads, and sets their aims. |
 | A cup's beam behaves as a flash's light does. | It has only the cup's color, its rays are turned, split and lost by the same rules, and none is caught. | That it runs from the cup's center to the spot, and that every ray is drawn. |
 | Looking back never lights or rings a cup, or earns or changes a picture. | The functions that choose a cup, move its spot and set the aim never call those that ring a cup or keep a win. The first two never set the aim. | That they stop a flash that's under way, and that no cup is lit while the beam shows. That the controls call just those functions. |
 | Best try lit the most cups. | Of the tries that it's given, none lit more and no later one as many. There's a best exactly when one lit a cup. An aim has a score exactly when it's among them, and the score is one of its own. | Which flashes become tries, at which stone, and counting their cups. |
@@ -122,7 +132,8 @@ earlier line, and then the lower facet. Light that was dropped for being faint i
 | 92% lost at a corner | All that corners took, including carbon's corners. |
 | 41% glanced off, and never went in | The glint. |
 
-The proofs cover site/src/rules/ and those three functions, and only calls that return. That a flash always ends, and never
+The proofs cover site/src/rules/ and the page's calls that are named above, and only calls that return.
+Those about the page rest on Stet's experimental model of pages. That a flash always ends, and never
 panics, is only tested, though at every aim on every stone. A ray that turned more than 10,000 times
 would panic. All else that the page draws and does is only tested too, including the five `tested claim`s in
 game.stet, ledger.stet and looking.stet. The geometry and optics are compared, ray by ray, with a model
@@ -154,4 +165,4 @@ race its tabs, and take its IndexedDB away.
 
 It uses Stet's look, icons, dialog and shortcuts. It leaves out tabs, because the tray is a grid of
 pictures that changes the whole page and not one panel, and toasts, because the news of a flash has
-to stay while the next is aimed.
+to stay while the next is aimed, and the warning about a forgotten picture until that's saved.
