@@ -92,25 +92,57 @@ It's written in Stet, whose pages are experimental, and has been tried only in C
 
 ## The rules, and what's proved
 
-| Rule | Proved | Only tested |
+The proofs are about the functions in site/src/rules/. Three things are only tested, for every rule below:
+
+- **The page:** that it gives those functions the right values at the right moment, and shows, saves
+  and removes just what they say. The two rules marked * are proved of the page's own calls, and rest
+  on Stet's experimental model of pages.
+- **The geometry:** where a line meets an edge or a cup, which shape a point is in, and each ray's
+  angle and direction. The proofs take those answers as given.
+- **That a flash ends,** and never panics, though that's tried at every aim on every stone. A ray that
+  turned more than 10,000 times would panic. The proofs cover only calls that return.
+
+### Light
+
+| Rule | Proved | Also only tested |
 |-|-|-|
-| A flash always has seven colors. | Every flash has exactly one beam of each. | That all seven are drawn. |
-| A cup takes only its own color. | A ray is caught exactly when it left by the facet of a cup of its color, and its line is found to meet that cup. A cup is lit exactly when at least a tenth of its own color has been caught. | Finding whether a line meets a cup. That no stone has two cups of one color, which would share what they catch. |
-| Splitting never adds brightness. | The parts of a split add up to the whole. At every moment, each color's light that's moving, caught, gone or lost adds up to exactly what left the lamp, and each ray counts under its own heading. The rounded figures for a color's column are each within 0.1%, add up to 100%, and reach 10% caught only when a tenth is. Every ray but the lamp's starts where and when an earlier one met an edge, with its share of that split and one more turn. | The share that's reflected, by Fresnel's equations. |
-| A color's angle and the two materials decide whether it escapes. | Some light gets through exactly when one test of the ray's color, its angle and the two materials allows it. Light that's head-on always does, and none leaves a stone for the air at 45° or more. If a ray is trapped, so is any shallower one. | That this test gives the critical angles of Snell's law. Measuring the angle, and the way that each ray then goes. |
-| Those materials are the ones on each side of the edge. | A ray that isn't caught or lost is turned by the nearest edge that its line is found to cross, and is gone only if there's none. The near material is the ray's own. The far one is what's found just beyond that edge: air outside the outline, or else the topmost layer or flaw, or else the stone. Light that passes is then in the far one. | Finding where a line crosses an edge, and whether a point is inside a shape. That "just beyond" never steps over a thin crack. That outlines are convex, so that light on its way to a cup can't meet the stone again. |
-| Light is lost for only three reasons. | A ray is lost exactly when it has under 0.5% of its color and hasn't left the stone, meets an edge within 0.0001 of a corner, or finds carbon beyond it, and it records the first of those that's true. Light that a facet has let out, with nothing in its way, is never lost. | The same geometry. |
-| A stone is solved only when every cup is lit. | An aim solves a stone exactly when a tenth of every cup's color is caught. | That the page says so at the right moment. That every stone can be solved. That every aim lights the cups that it always has, by a checksum. |
-| Only an aim that solves a stone earns a picture. | An aim makes a win exactly when it solves its stone. A stone has a picture exactly when one of the wins or old aims that were read for it solves it, and hasn't been forgotten. | That the page goes by those rules. |
-| No picture costs another, and an old aim never replaces a newer one. | Unless that has been forgotten, a stone's picture is its newest good win, or else its newest good old aim, whatever else is kept. A new win is newer than every good one that its tab knows of for that stone, short of the year 20,000. A win is marked for removal only if it's of the stone just won, and that has a newer good one, or if it's of the stone just forgotten, and no later than that. | Reading damaged text. All that's done with the browser's storage, including full storage, tabs that save at once, and a killed browser. |
-| A forgotten picture stays forgotten until its stone is solved again. | Given a forgetting, its stone has a picture exactly when it has a good win that's later than all its forgettings. A new forgetting undoes every good win that its tab knows of for that stone, and a new win is later than every forgetting that its tab knows of, short of the year 20,000. Another stone's forgettings make no difference. | That forgettings are saved and read back, with full storage, damage, several tabs, a killed browser and no IndexedDB. The warning. |
-| No picture is forgotten unless "Forget it" is pressed. | The page calls the function that forgets only after a yes to a question. Starting a stone afresh never calls the functions that start a flash or keep a win. | The question's words, that the yes is "Forget it", and that it's the open picture that goes. That nothing else makes a forgetting. All that's cleared from the bench. |
+| A flash always has seven colors. | Every flash has exactly one beam of each. | |
+| A cup takes only its own color. | A cup catches a ray exactly when it's of the cup's color, left by the cup's facet, and meets the cup. It's lit exactly when it has caught at least a tenth of that color. | That no stone has two cups of one color, which would share what they catch. |
+| Splitting never adds brightness. | The parts of a split add up to the whole, and every ray but the lamp's is one of those parts. At every moment, a color's moving, caught, gone and lost light add up to just what left the lamp. Its column's figures are each right to within 0.1%, add up to 100%, and reach 10% caught only when a tenth is. | The share that's reflected, by Fresnel's equations. |
+| A color's angle and the two materials decide whether it escapes. | Nothing else decides it. Light that's head-on always gets through, and none leaves a stone for the air at 45° or more. If a ray is trapped, so is any shallower one. | That the critical angles are those of Snell's law. |
+| Those materials are the ones on each side of the edge. | A ray that isn't caught or lost turns at the nearest edge in its way, and is gone only if there's none. The near material is the ray's own. The far one is what's just beyond the edge: air outside the stone, or else the topmost layer or flaw, or else the stone. Light that passes is then in the far one. | That "just beyond" never steps over a thin crack. That outlines are convex, so that light on its way to a cup can't meet the stone again. |
+| Light is lost for only three reasons. | A ray is lost exactly when it has under 0.5% of its color and hasn't left the stone, hits within 0.0001 of a corner, or hits carbon. The first of those that's true is its reason. Light that a facet has let out, with nothing in its way, is never lost. | |
+| A stone is solved only when every cup is lit. | An aim solves a stone exactly when every cup catches a tenth of its color. | That every stone can be solved. That every aim lights the cups that it always has, by a checksum. |
+| The list says why a cup stayed dark. | A finished flash's verdict is "lit" exactly when the cup is. Otherwise it's the first true reason in [the tables below](#why-a-cup-stayed-dark), or else the largest share, with its exact size. | How many degrees wide a ray was. Which rays count toward each share. |
+
+### Pictures
+
+A *win* is a saved aim with a time, and an *old aim* is one that an earlier version saved. Either is
+*good* if it solves its stone. "Newer" goes by the saved times, so between tabs that can't yet see each
+other's changes, it's only as right as the device's clock. The proofs hold for times up to the year
+20,000.
+
+These proofs start from the records that a tab has read. **Saving, reading and removing records is only
+tested,** with full storage, damage, several tabs, a killed browser and no IndexedDB. So are the warnings.
+
+| Rule | Proved | Also only tested |
+|-|-|-|
+| Only an aim that solves a stone earns a picture. | An aim makes a win exactly when it solves its stone. A stone has a picture exactly when it has a good win or a good old aim that hasn't been forgotten. | |
+| No picture costs another, and an old aim never replaces a newer one. | A stone's picture is its newest good win, or else its newest good old aim, whatever is kept for other stones. A new win is newer than its stone's other good ones, even if the clock has been put back. A win counts as replaced only if its own stone has a newer good one. | That only replaced or forgotten wins are removed. |
+| A forgotten picture stays forgotten until its stone is solved again. | A forgotten stone has a picture exactly when it has a good win that's newer than all its forgettings. A new forgetting undoes all its stone's good wins, and no other stone's. A new win is newer than its stone's forgettings. | Which flashes count as solving it again. One that's still under way in another tab does. |
+| No picture is forgotten unless "Forget it" is pressed.* | The page calls the function that forgets only after a yes to a question. Starting a stone afresh never calls those that start a flash or keep a win. | That the yes is "Forget it", and that it's the open picture that goes. That nothing else makes a forgetting. |
 | A picture shows the full fan of light. | Nothing. | Every ray is read back from the bench, the picture, the tray and the saved file. |
-| The list says why a cup stayed dark. | A finished flash's verdict is "lit" exactly when the cup is. Otherwise it's the first reason below that's true of the cup's color, or else a share that no other beats, with its exact size. | The words and figures that are shown, including how many degrees wide. Which rays count toward each share, and that only the glint gets away by no facet. |
-| A lead is never false. | A flash at a lead's aim puts a tenth of the cup's color in the cup. Each suggested aim is flashed to find that out, on every call. The leads are just the aims that pass, of those suggested by rays that left by a facet with a tenth of the beam. Each enters by the facet that its ray left by. They're in order of brightness, and then Entry. | Finding that facet's nearest spot and the nearest half degree, and whether that's in range. That the page lists those leads, and sets their aims. |
-| A cup's beam behaves as a flash's light does. | It has only the cup's color, its rays are turned, split and lost by the same rules, and none is caught. | That it runs from the cup's center to the spot, and that every ray is drawn. |
-| Looking back never lights or rings a cup, or earns or changes a picture. | The functions that choose a cup, move its spot and set the aim never call those that ring a cup or keep a win. The first two never set the aim. | That they stop a flash that's under way, and that no cup is lit while the beam shows. That the controls call just those functions. |
-| Best try lit the most cups. | Of the tries that it's given, none lit more and no later one as many. There's a best exactly when one lit a cup. An aim has a score exactly when it's among them, and the score is one of its own. | Which flashes become tries, at which stone, and counting their cups. |
+
+### Working back
+
+| Rule | Proved | Also only tested |
+|-|-|-|
+| A lead is never false. | A flash at a lead's aim lights the cup, since each suggested aim is flashed to check, on every call. Every suggestion that passes is a lead, and enters by the facet that its ray left by. Leads are in order of brightness, and then Entry. | Which aim a ray suggests: the nearest spot and half degree, and whether Angle can be set to it. |
+| A cup's beam behaves as a flash's light does. | It has only the cup's color, its rays are turned, split and lost by the same rules, and none is caught. | That it runs from the cup's center to the spot. |
+| Looking back never lights or rings a cup, or earns or changes a picture.* | The functions that choose a cup, move its spot and set the aim never call those that ring a cup or keep a win. The first two never set the aim. | That they stop a flash that's under way, and that no cup is lit while the beam shows. |
+| Best try lit the most cups. | No try lit more, and no later one as many. There's a best exactly when a try lit a cup. An aim has a score exactly when it has been tried, and the score is its own. | Which flashes become tries, and counting their cups. |
+
+### Why a cup stayed dark
 
 | The list says | When |
 |-|-|
@@ -132,14 +164,13 @@ earlier line, and then the lower facet. Light that was dropped for being faint i
 | 92% lost at a corner | All that corners took, including carbon's corners. |
 | 41% glanced off, and never went in | The glint. |
 
-The proofs cover site/src/rules/ and the page's calls that are named above, and only calls that return.
-Those about the page rest on Stet's experimental model of pages. That a flash always ends, and never
-panics, is only tested, though at every aim on every stone. A ray that turned more than 10,000 times
-would panic. All else that the page draws and does is only tested too, including the five `tested claim`s in
-game.stet, ledger.stet and looking.stet. The geometry and optics are compared, ray by ray, with a model
-in rules/ray.tests that works in angles. So is the beam from every cup to every spot, and its leads are
-compared with a model in rules/leads.tests. The size and place of every facet's number are measured on five
-screens, and their colors were only judged by eye.
+### How the rest is tested
+
+The five `tested claim`s in game.stet, ledger.stet and looking.stet are checked as the page's tests run.
+The geometry and optics are compared, ray by ray, with a model in rules/ray.tests that works in angles.
+So is the beam from every cup to every spot, and its leads are compared with a model in
+rules/leads.tests. The size and place of every facet's number are measured on five screens, and their
+colors were only judged by eye.
 
 A page test can't hear, so sound.tests gives the page a fake speaker, and checks which notes it's asked
 for, and when. A script in test/ then records the built site's own sound in Chromium, and finds those
