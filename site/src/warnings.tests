@@ -1,0 +1,78 @@
+import test_tabs { BrowserTab, css, open_tab }
+import ./helpers { aim_at, flash_and_skip, forget_it, solve }
+
+with test_tabs
+
+const kite_unsaved = "The Kite's picture couldn't be saved, and may be lost when this tab closes."
+
+fn on_the_page(tab: BrowserTab) -> List<Text> { tab.texts(css("#introduction [role='alert']")) }
+fn on_the_picture(tab: BrowserTab) -> List<Text> { tab.texts(css("dialog [role='alert']")) }
+
+fn open_with_full_storage() -> BrowserTab {
+  tab = open_tab("/")
+  tab.set_storage_full(true)
+  tab
+}
+
+// Leaves the stone's picture open, if it's the first.
+fn win(tab: BrowserTab, stone: Str, spot: Int, tilt: Int) {
+  tab.click(stone)
+  aim_at(tab, spot, tilt)
+  flash_and_skip(tab)
+}
+
+test "every picture that couldn't be saved is named, until a later win saves them all" {
+  tab = open_with_full_storage()
+  solve(tab, "The Kite", 10, -35)
+  win(tab, "The Prism", 110, -135)
+  expect on_the_picture(tab)
+    == ["The Prism's picture couldn't be saved, and may be lost when this tab closes."]
+  tab.click("Close")
+  tab.click("The Shard")
+  expect on_the_page(tab) == [
+    "The pictures of The Prism and The Kite couldn't be saved, and may be lost when this tab closes.",
+  ]
+
+  tab.set_storage_full(false)
+  always(
+    () => not tab.has_text(css("body"), "The Shard's picture"),
+    () => { win(tab, "The Shard", 231, -135) },
+  )
+  expect not tab.has_text(css("body"), "couldn't")
+  expect open_tab("/").is_visible("3 of 9 stones solved")
+}
+
+test "the warning leaves the picture and its buttons in sight, and goes when it's forgotten" {
+  set_time_limit(120s)
+  (width, height) = each((844, 390), (667, 360), (320, 568), (1280, 800))
+  tab = open_with_full_storage()
+  tab.resize(width, height)
+  win(tab, "The Kite", 10, -35)
+  expect on_the_picture(tab) == [kite_unsaved] and on_the_page(tab) == [kite_unsaved]
+  expect tab.texts(css("dialog button")) == ["Close", "Save", "Next stone", "Forget"]
+  frame = tab.bounding_box(css("dialog"))
+  expect frame.y >= 0.0 and frame.y + frame.height <= F64(height)
+  boxes = tab.bounding_boxes(css("#picture-0, dialog [role='alert'], dialog button"))
+  for i, box in boxes {
+    expect box.y >= frame.y and box.y + box.height <= frame.y + frame.height
+    expect box.height > 30.0 and not boxes[..i].any(other => other.overlaps(box))
+  }
+
+  forget_it(tab)
+  expect on_the_page(tab)
+    == ["This browser couldn't save the change, so The Kite's picture may come back."]
+  expect not tab.has_text(css("body"), "couldn't be saved")
+}
+
+test "the warning comes into sight when a later picture, which doesn't open, can't be saved" {
+  set_time_limit(120s)
+  (width, height) = each((844, 390), (320, 568))
+  tab = open_tab("/")
+  tab.resize(width, height)
+  solve(tab, "The Kite", 10, -35)
+  tab.set_storage_full(true)
+  win(tab, "The Kite", 42, -19)
+  expect on_the_page(tab) == [kite_unsaved]
+  box = tab.bounding_box(css("#introduction [role='alert']"))
+  expect box.y >= 0.0 and box.y + box.height <= F64(height)
+}
