@@ -412,11 +412,27 @@ fn add_change(edit changes: List<Change>, added: Change, is_full: Bool) {
   }
 }
 
-fn modeled_tilt(changes: [Change], tab: Int, number: Int) -> Int? {
-  (try changes.last_where(it => it.number == number and (it.unsaved_in else tab) == tab)).tilt
+fn last_change(changes: [Change], tab: Int, number: Int) -> Change? {
+  changes.last_where(it => it.number == number and (it.unsaved_in else tab) == tab)
 }
 
-test "each tab shows each stone's newest picture, whatever tabs win, forget, reload or can't save" {
+fn modeled_tilt(changes: [Change], tab: Int, number: Int) -> Int? {
+  last_change(changes, tab, number)?.tilt
+}
+
+// A tab names just those stones whose pictures it shows and hasn't saved.
+fn expect_warnings(tab: BrowserTab, changes: [Change], at: Int) {
+  alerts = tab.texts(css("[role='alert']"))
+  if changes.all(it => it.unsaved_in != at) { expect alerts.is_empty() }
+  for number in 0..2 {
+    last = last_change(changes, at, number)
+    is_named =
+      alerts.any(it => it.contains("couldn't be saved") and it.contains(puzzles[number].name))
+    expect is_named == (last?.tilt is not none and last?.unsaved_in == at)
+  }
+}
+
+test "each tab shows the newest pictures and names the unsaved, as tabs win, forget, reload or fail" {
   set_time_limit(120s)
   var dice = random.new(each(0..8))
   tabs = [open_tab("/"), open_tab("/")]
@@ -456,6 +472,7 @@ test "each tab shows each stone's newest picture, whatever tabs win, forget, rel
     }
 
     for i, tab in tabs {
+      expect_warnings(tab, changes, i)
       for number in 0..2 {
         expect_picture(tab, number, modeled_tilt(changes, i, number))
       }
