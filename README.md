@@ -77,9 +77,11 @@ It's written in Stet, whose pages are experimental, and has been tried only in C
 
 - Each win is a record of its own in the browser's IndexedDB, and a stone's picture is its newest good
   win. The win before stays too, and shows if the newest is damaged.
-- A picture that can't be saved stays while its tab is open, with a warning, unless that stone is
-  solved again. It's tried again with that tab's next win, and until then the browser asks before
-  the tab is closed.
+- A picture that can't be saved stays while its tab is open, unless that stone is solved again. It's
+  tried again with that tab's next win, and until then the browser asks before the tab is closed.
+- A warning names each such stone, on its open picture and under the lesson of whichever stone is on the
+  bench. The page scrolls to it as it appears, if it must. It covers nothing, can't be dismissed, and
+  stays until a picture of that stone that's as new is saved, by any tab, or the stone is forgotten.
 - Each forgetting is a record too, which is never removed. It undoes its stone's old aims, and every win
   up to that moment, even one that another tab saves later. Once it's on disk, those wins are removed.
 - A forgetting that can't be saved is tried again with that tab's next win or forgetting. Between tabs
@@ -196,4 +198,4 @@ race its tabs, and take its IndexedDB away.
 
 It uses Stet's look, icons, dialog and shortcuts. It leaves out tabs, because the tray is a grid of
 pictures that changes the whole page and not one panel, and toasts, because the news of a flash has
-to stay while the next is aimed, and the warning about a forgotten picture until that's saved.
+to stay while the next is aimed, and a warning about storage has to cover nothing and stay while it's true.

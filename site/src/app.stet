@@ -15,6 +15,7 @@ import ./showcase { Showcase }
 import ./sound { SoundSwitch }
 import ./speaker { Speaker, WebAudio }
 import ./tray { Tray }
+import ./warnings { Warnings }
 
 with Speaker = WebAudio {}
 
@@ -44,10 +45,6 @@ view Introduction() {
     </p>
     <h2 id="stone-name" tabindex="-1">{game.puzzle.name}</h2>
     <p>{game.puzzle.lesson}</p>
-    for stone in collection.may_come_back {
-      <p class="alert warning" role="alert">
-        "This browser couldn't save the change, so {stone.name}'s picture may come back."
-      </p>
-    }
+    <Warnings/>
   </hgroup>
 }

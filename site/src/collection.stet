@@ -6,12 +6,22 @@ import ./rules/aim { Aim }
 import ./rules/puzzle { Puzzle }
 import ./rules/puzzles { puzzles }
 import ./rules/rescue { good_aims_in }
-import ./rules/winners { Forgetting, Win, new_forgetting, new_win, pictured_aim }
+import ./rules/winners {
+  Forgetting, Win, is_picture_unsaved, new_forgetting, new_win, pictured_aim,
+}
+
+const wins_name = "one-flash-wins"
 
 // Each win has a key of its own. A save that fails is tried again with the tab's next, and under
 // its stone's key it would then overwrite any newer win from another tab.
-live saved = storage.records<Win>("one-flash-wins")
+live saved = storage.records<Win>(wins_name, shows_notice: false)
 live forgettings = storage.records<Forgetting>("one-flash-forgettings", shows_notice: false)
+
+// This tab's wins that aren't yet known to be on disk, by key. One is overdue once the browser has
+// refused it.
+data Pending { win: Win, is_overdue: Bool = false }
+
+var pending = Map<Text, Pending>()
 
 // This tab's forgettings that the browser has refused, or is slow to save.
 var in_doubt: List<Forgetting> = []
@@ -49,6 +59,13 @@ fn read_collection(text: Str) -> Collection? {
 pub live is_loading = @saved.is_loading or @forgettings.is_loading
 pub live solved = puzzles.filter(it => winning_aim(it) is not none)
 
+live overdue = @pending.values().filter(it => it.is_overdue).map(it => it.win)
+live on_disk = @saved.all.filter((key, _) => not @pending.has(key)).values()
+
+pub live unsaved = puzzles.filter(puzzle => {
+  is_picture_unsaved(puzzle, @overdue, @on_disk, @forgettings.all.values())
+})
+
 pub live may_come_back = puzzles.filter(puzzle => {
   not @solved.has(puzzle) and @in_doubt.any(it => it.puzzle_id == puzzle.id)
 })
@@ -72,10 +89,41 @@ pub fn keep(chosen: Puzzle, winner: Aim) {
     }
   }
 
-  @saved.set("{chosen.id}-{added.time.ms()}", added)
+  save_win(added)
 
   // That tries any unsaved win again, which mustn't outlast the forgetting that undid it.
   for forgetting in @in_doubt { save(forgetting) }
+}
+
+action save_win(take win: Win) {
+  overlap if running
+
+  key = "{win.puzzle_id}-{win.time.ms()}"
+  @saved.set(key, win)
+  @pending[key] = Pending { win }
+  await wait_for_outcome()
+  edit late = @pending.get(key) else return
+  late.is_overdue = true
+
+  // Only a stone's first picture opens by itself, and the page's warning may be off the screen.
+  Window.scroll_into_view("unsaved")
+}
+
+// `saved` speaks for all its records at once, and `has_failed` stays true while a save is tried
+// again. So this looks for each win on the disk, which answers only after the save before it.
+fn wait_for_outcome() {
+  await next_draw()
+  for key in @pending.keys() {
+    if await Storage.get_file("{wins_name}/{key}") is :found(_) { _ = @pending.swap_remove(key) }
+  }
+
+  await until @pending.is_empty() or @saved.has_failed
+}
+
+task clear_pending {
+  run while @saved.is_saved
+
+  @pending.clear()
 }
 
 pub action forget(take chosen: Puzzle) {

@@ -239,9 +239,7 @@ test "a picture that couldn't be saved stays, with its warning, when another tab
   expect is_warning(first)
 }
 
-fn is_warning(tab: BrowserTab) -> Bool {
-  tab.has_text(css("body"), "Your changes couldn't be saved on this device.")
-}
+fn is_warning(tab: BrowserTab) -> Bool { tab.has_text(css("body"), "couldn't be saved") }
 
 test "a win that's saved late doesn't overwrite a newer one from another tab" {
   (first, second) = (open_tab("/"), open_tab("/"))

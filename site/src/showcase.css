@@ -1,4 +1,6 @@
 .showcase {
+  display: flex;
+  flex-direction: column;
   width: clamp(28rem, 100dvh - 12rem, 46rem);
   max-width: calc(100vw - 1rem);
   max-height: calc(100dvh - 1rem);
@@ -9,7 +11,9 @@
   text-align: center;
 }
 
-.showcase :global(.picture) { display: block; width: 100%; max-height: calc(100dvh - 11.5rem); }
+/* The picture gives up the room that a warning needs. */
+.showcase :global(.picture) { width: 100%; min-height: 0; max-height: calc(100dvh - 11.5rem); }
+.showcase :global(.warning) { justify-content: center; }
 .showcase .row { justify-content: center; margin-top: 0.6rem; }
 .forget { color: var(--muted-foreground); font-weight: 400; }
 h2 { margin: 0; color: var(--brass); font: italic 1.6rem var(--font-heading); }

@@ -128,3 +128,26 @@ pub fn Win.is_outdone(self, puzzle: Puzzle, wins: [Win]) -> Bool {
 
   @puzzle_id == puzzle.id and newest_win(puzzle, wins) is some(newest) and newest.time > @time
 }
+
+// Whether to warn that a stone's picture isn't saved. `overdue` are the wins that should be on disk
+// by now, and aren't.
+pub fn is_picture_unsaved(
+  puzzle: Puzzle,
+  overdue: [Win],
+  on_disk: [Win],
+  forgettings: [Forgetting],
+) -> Bool {
+  claim result == any late in overdue {
+    late.solves(puzzle) and is_standing(late, forgettings) and every win in on_disk {
+      if win.solves(puzzle) { win.time <= late.time }
+    }
+  }
+
+  // Unless there's a warning, a stone that an overdue win solved is still solved after a reload.
+  claim if not result and pictured_aim(puzzle, overdue, [], forgettings) is not none {
+    pictured_aim(puzzle, on_disk, [], forgettings) is not none
+  }
+
+  late = newest_win(puzzle, overdue) else return false
+  not late.is_outdone(puzzle, on_disk) and not forgettings.any(it => it.undoes(late))
+}

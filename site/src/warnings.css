@@ -1,0 +1,1 @@
+p { scroll-margin-block: 0.5rem; }

@@ -1,0 +1,29 @@
+// What the page says when the browser's storage lets it down.
+import ./collection
+import ./rules/puzzle { Puzzle }
+
+pub view Warnings() {
+  for stone in collection.may_come_back {
+    <Warning>
+      "This browser couldn't save the change, so {stone.name}'s picture may come back."
+    </Warning>
+  }
+  if not collection.unsaved.is_empty() {
+    <UnsavedWarning id="unsaved" stones={collection.unsaved}/>
+  }
+}
+
+pub view UnsavedWarning(stones: [Puzzle], ...p) {
+  <Warning ...>
+    "{pictures_of(stones)} couldn't be saved, and may be lost when this tab closes."
+  </Warning>
+}
+
+view Warning(children: view(), ...p) {<p class="alert warning" role="alert" ...>children()</p>}
+
+fn pictures_of(stones: [Puzzle]) -> Text {
+  last = stones.last() else panic("there's no stone to name")
+  others = stones[..stones.size - 1].map(it => it.name)
+  if others.is_empty() { return "{last.name}'s picture" }
+  "The pictures of {others.join(", ")} and {last.name}"
+}
