@@ -1,4 +1,5 @@
 """Plays the built site in a real Chromium, for what a page test can't do: kill it, or listen."""
+import contextlib
 import fcntl
 import functools
 import http.server
@@ -8,6 +9,7 @@ import shutil
 import signal
 import subprocess
 import sys
+import tempfile
 import threading
 import time
 
@@ -30,6 +32,28 @@ async function flash() { await press('Flash'); await press('Skip to the end') }
 async function ask_to_forget(stone) {
   await press(stone); await press('See its picture'); await press('Forget')
 }
+const pause = seconds => new Promise(done => setTimeout(done, seconds * 1000))
+const warnings = (within = 'body') =>
+  [...document.querySelectorAll(`${within} [role=alert]`)].map(it => it.textContent).join(' ')
+
+// Whether any warning has been drawn, even for a moment.
+let has_warned = false
+new MutationObserver(() => has_warned ||= warnings() != '')
+  .observe(document, { childList: true, subtree: true })
+
+// Keeps a transaction open, so that every tab's reads and saves have to wait for `release`.
+let is_holding = false
+async function hold() {
+  is_holding = true
+  for (const { name } of await indexedDB.databases()) {
+    const base = await new Promise(done => indexedDB.open(name).onsuccess = it => done(it.target.result))
+    const stores = [...base.objectStoreNames]
+    const store = base.transaction(stores, 'readwrite').objectStore(stores[0])
+    const busy = () => { if (is_holding) store.count().onsuccess = busy }
+    busy()
+  }
+}
+function release() { is_holding = false }
 """
 
 # A page asks before it's closed for as long as it has a save on the way to the disk.
@@ -103,6 +127,13 @@ class Browser:
             if reply.get("id") == self.count:
                 assert "error" not in reply, reply
                 return reply["result"]
+
+
+@contextlib.contextmanager
+def new_browser():
+    with tempfile.TemporaryDirectory(ignore_cleanup_errors=True) as profile:
+        with Browser(profile) as browser:
+            yield browser
 
 
 class Tab:
