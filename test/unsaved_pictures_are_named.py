@@ -1,11 +1,23 @@
 #!/usr/bin/env python3
 """A picture whose save hangs is warned of after three seconds, until it's saved."""
+import json
 import sys
 
 sys.dont_write_bytecode = True
-from support.chromium import HAS_SAVED, Tab, new_browser, serve_site
+from support.chromium import HAS_SAVED, NEVER_ANSWERS, REFUSES, Tab, new_browser, serve_site
 
 KITE = "await aim('The Kite', 10, -35); await flash();"
+
+
+def full_after(saves):
+    return f"""
+        let room = {saves}
+        const put = IDBObjectStore.prototype.put
+        IDBObjectStore.prototype.put = function (...record) {{
+          if (room-- <= 0) throw new DOMException('full', 'QuotaExceededError')
+          return put.apply(this, record)
+        }};"""
+
 
 site = serve_site()
 with new_browser() as browser:
@@ -26,3 +38,35 @@ with new_browser() as browser:
     tab.run(KITE)
     tab.expect(HAS_SAVED, "a save never ended")
     assert not tab.run("await pause(4); return has_warned"), "a save that worked was warned of"
+
+# However saving fails, each stone is named from three seconds after its first win, even if it's won
+# again meanwhile. The timer and the drawing get half a second.
+WINS = [("The Kite", 10, -35), ("The Prism", 110, -135), ("The Kite", 42, -19)]
+for at_first, later in [(REFUSES, ""), (NEVER_ANSWERS, ""), ("", REFUSES), ("", NEVER_ANSWERS),
+                        ("", "await hold()"), ("", full_after(0))]:
+    with new_browser() as browser:
+        won, seen = Tab(browser, site, at_first).run(f"""
+            {later}
+            const won = {{}}, seen = []
+            setInterval(() => seen.push([performance.now(), warnings('#introduction')]), 100)
+            for (const [stone, spot, tilt] of {json.dumps(WINS)}) {{
+              await aim(stone, spot, tilt); await flash()
+              won[stone] ??= performance.now()
+              if (named('Close')) await press('Close')
+              await pause(0.5)
+            }}
+            await pause(4)
+            return [won, seen]""")
+    for stone, start in won.items():
+        late = [text for moment, text in seen if moment > start + 3500]
+        assert late and all(stone in text for text in late), (at_first, later, stone, late)
+
+# A slow save that works isn't blamed for the one behind it, which doesn't.
+with new_browser() as browser:
+    tab = Tab(browser, site)
+    tab.run(f"await hold(); {KITE} await press('Close'); await aim('The Prism', 110, -135); await flash()")
+    tab.expect_text("the pictures of the prism and the kite")
+    tab.run(full_after(1) + "release()")
+    tab.expect_text("the prism's picture couldn't be saved")
+    tab.expect("!warnings().includes('The Kite')", "a picture that was saved is still named")
+    Tab(browser, site).expect_text("1 of 9 stones solved")
