@@ -79,9 +79,10 @@ It's written in Stet, whose pages are experimental, and has been tried only in C
   win. The win before stays too, and shows if the newest is damaged.
 - A picture that can't be saved stays while its tab is open, unless that stone is solved again. It's
   tried again with that tab's next win, and until then the browser asks before the tab is closed.
-- A warning names each such stone, on its open picture and under the lesson of whichever stone is on the
-  bench. The page scrolls to it as it appears, if it must. It covers nothing, can't be dismissed, and
-  stays until a picture of that stone that's as new is saved, by any tab, or the stone is forgotten.
+- A warning names each stone whose save has failed, or has taken three seconds. It's on that stone's
+  open picture, and under the lesson of whichever stone is on the bench, where the page scrolls to it
+  as it appears. It covers nothing and can't be dismissed. It stays until that picture or a newer one
+  of its stone is saved, by any tab, or the stone is forgotten.
 - Each forgetting is a record too, which is never removed. It undoes its stone's old aims, and every win
   up to that moment, even one that another tab saves later. Once it's on disk, those wins are removed.
 - A forgetting that can't be saved is tried again with that tab's next win or forgetting. Between tabs

@@ -1,6 +1,5 @@
 #!/usr/bin/env python3
 """A picture whose save hangs is warned of after three seconds, until it's saved."""
-import json
 import sys
 
 sys.dont_write_bytecode = True
@@ -40,33 +39,36 @@ with new_browser() as browser:
     assert not tab.run("await pause(4); return has_warned"), "a save that worked was warned of"
 
 # However saving fails, each stone is named from three seconds after its first win, even if it's won
-# again meanwhile. The timer and the drawing get half a second.
-WINS = [("The Kite", 10, -35), ("The Prism", 110, -135), ("The Kite", 42, -19)]
-for at_first, later in [(REFUSES, ""), (NEVER_ANSWERS, ""), ("", REFUSES), ("", NEVER_ANSWERS),
-                        ("", "await hold()"), ("", full_after(0))]:
+# again meanwhile. The page gets a moment to draw that.
+WIN_AND_WATCH = """
+    const seen = {}
+    for (const [stone, spot, tilt] of [['The Kite', 10, -35], ['The Prism', 110, -135], ['The Kite', 42, -19]]) {
+      await aim(stone, spot, tilt); await flash()
+      seen[stone] ??= []
+      setTimeout(() => setInterval(() => seen[stone].push(warnings('#introduction')), 100), 3100)
+      if (named('Close')) await press('Close')
+      await pause(0.5)
+    }
+    await pause(4)
+    return seen"""
+FAULTS = [(REFUSES, ""), (NEVER_ANSWERS, ""), ("", REFUSES), ("", NEVER_ANSWERS), ("", full_after(0))]
+
+# Holding storage up would hide the other faults, so it has a browser to itself.
+for faults in [FAULTS, [("", "await hold()")]]:
     with new_browser() as browser:
-        won, seen = Tab(browser, site, at_first).run(f"""
-            {later}
-            const won = {{}}, seen = []
-            setInterval(() => seen.push([performance.now(), warnings('#introduction')]), 100)
-            for (const [stone, spot, tilt] of {json.dumps(WINS)}) {{
-              await aim(stone, spot, tilt); await flash()
-              won[stone] ??= performance.now()
-              if (named('Close')) await press('Close')
-              await pause(0.5)
-            }}
-            await pause(4)
-            return [won, seen]""")
-    for stone, start in won.items():
-        late = [text for moment, text in seen if moment > start + 3500]
-        assert late and all(stone in text for text in late), (at_first, later, stone, late)
+        tabs = [Tab(browser, site, at_first) for at_first, _ in faults]
+        for tab, (_, later) in zip(tabs, faults):
+            tab.run(f"{later}; window.watched = (async () => {{ {WIN_AND_WATCH} }})()")
+        for tab, fault in zip(tabs, faults):
+            for stone, seen in tab.run("return watched").items():
+                assert seen and all(stone in text for text in seen), (fault, stone, seen)
 
 # A slow save that works isn't blamed for the one behind it, which doesn't.
 with new_browser() as browser:
-    tab = Tab(browser, site)
+    tab = Tab(browser, site, full_after(1))
     tab.run(f"await hold(); {KITE} await press('Close'); await aim('The Prism', 110, -135); await flash()")
     tab.expect_text("the pictures of the prism and the kite")
-    tab.run(full_after(1) + "release()")
-    tab.expect_text("the prism's picture couldn't be saved")
+    tab.run("release()")
     tab.expect("!warnings().includes('The Kite')", "a picture that was saved is still named")
+    assert "The Prism" in tab.run("await pause(1); return warnings('#introduction')")
     Tab(browser, site).expect_text("1 of 9 stones solved")

@@ -12,13 +12,16 @@ import ./rules/winners {
 
 const wins_name = "one-flash-wins"
 
+// How long the browser's storage may take before the player is told.
+const patience = 3s
+
 // Each win has a key of its own. A save that fails is tried again with the tab's next, and under
 // its stone's key it would then overwrite any newer win from another tab.
 live saved = storage.records<Win>(wins_name, shows_notice: false)
 live forgettings = storage.records<Forgetting>("one-flash-forgettings", shows_notice: false)
 
 // This tab's wins that aren't yet known to be on disk, by key. One is overdue once the browser has
-// refused it.
+// refused it, or is slow to save it.
 data Pending { win: Win, is_overdue: Bool = false }
 
 var pending = Map<Text, Pending>()
@@ -101,8 +104,21 @@ action save_win(take win: Win) {
   key = "{win.puzzle_id}-{win.time.ms()}"
   @saved.set(key, win)
   @pending[key] = Pending { win }
+  time_save(key)
   await wait_for_outcome()
+  mark_overdue(key)
+}
+
+action time_save(take key: Text) {
+  overlap if running
+
+  await sleep(patience)
+  mark_overdue(key)
+}
+
+fn mark_overdue(key: Str) {
   edit late = @pending.get(key) else return
+  if late.is_overdue { return }
   late.is_overdue = true
 
   // Only a stone's first picture opens by itself, and the page's warning may be off the screen.
@@ -133,7 +149,7 @@ pub action forget(take chosen: Puzzle) {
   save(added)
   await race(
     () => await until @forgettings.is_saved or @forgettings.has_failed,
-    () => await sleep(3s),
+    () => await sleep(patience),
   )
   if not @forgettings.is_saved {
     @in_doubt.push(added)
