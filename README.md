@@ -92,6 +92,11 @@ It's written in Stet, whose pages are experimental, and has been tried only in C
   never been forgotten. Those stones' ids are copied to `one-flash.forgotten`, for when the records
   can't be read.
 - The page appears once the records have been read, or after three seconds if the browser is silent.
+- While the browser refuses either kind of storage, or has been silent for three seconds, a warning says
+  that saved pictures couldn't be read. Play goes on, and the warning goes once they've been read. A
+  record that's read and found damaged gives no warning, since reloading wouldn't mend it.
+- **A limit:** an earlier version's forgotten picture can show if both kinds of storage fail, so that
+  its id couldn't be copied to localStorage and IndexedDB then can't be read.
 
 ## The rules, and what's proved
 

@@ -59,7 +59,33 @@ fn read_collection(text: Str) -> Collection? {
   found
 }
 
+// A slot that's refused reads as empty. Removing a key fails only then, and not if storage is full.
+var are_old_aims_refused = not Storage.set(:local, "one-flash.unused", none)
+
+// `saved` reads again when another tab wins, and doesn't say if that hangs. So a read of our own is
+// queued behind it, and timed.
+var is_reading_slow = false
+live other_tabs = storage.watch("{wins_name}/", on.outside_change: read_behind())
+
+action read_behind() {
+  restart if running
+
+  await next_draw()
+  _ = await Storage.get_file(wins_name)
+  @is_reading_slow = false
+}
+
+task time_reading {
+  run while read_behind.running
+
+  await sleep(patience)
+  @is_reading_slow = true
+}
+
+live is_refused = @saved.is_unavailable or @forgettings.is_unavailable or @are_old_aims_refused
+
 pub live is_loading = @saved.is_loading or @forgettings.is_loading
+pub live is_unread = @is_loading or @is_reading_slow or @is_refused
 pub live solved = puzzles.filter(it => winning_aim(it) is not none)
 
 live overdue = @pending.values().filter(it => it.is_overdue).map(it => it.win)

@@ -3,6 +3,11 @@ import ./collection
 import ./rules/puzzle { Puzzle }
 
 pub view Warnings() {
+  if collection.is_unread {
+    <Warning>
+      "Your saved pictures couldn't be read, so some may be missing. Reloading tries again."
+    </Warning>
+  }
   for stone in collection.may_come_back {
     <Warning>
       "This browser couldn't save the change, so {stone.name}'s picture may come back."

@@ -1,4 +1,4 @@
-import test_tabs { BrowserTab, css, open_tab }
+import test_tabs { BrowserTab, css, open_blank_tab, open_tab, wait }
 import ./helpers { aim_at, flash_and_skip, forget_it, solve }
 
 with test_tabs
@@ -75,4 +75,15 @@ test "the warning comes into sight when a later picture, which doesn't open, can
   expect on_the_page(tab) == [kite_unsaved]
   box = tab.bounding_box(css("#introduction [role='alert']"))
   expect box.y >= 0.0 and box.y + box.height <= F64(height)
+}
+
+test "full storage can still be read, and a hidden tab that hears of a win has no warning" {
+  tab = open_blank_tab()
+  tab.set_storage_full(true)
+  tab.visit("/")
+  tab.set_storage_full(false)
+  tab.hide()
+  solve(open_tab("/"), "The Kite", 10, -35)
+  wait(5s)
+  expect tab.is_visible("1 of 9 stones solved") and on_the_page(tab).is_empty()
 }
