@@ -69,3 +69,30 @@ test "touching a cup doesn't also press whatever scrolls under the finger" {
   expect readings(tab) == ["facet 4, 51% along", "-15.0°", "facet 3, 1% along"]
   expect tab.is_disabled("Time")
 }
+
+test "on short and narrow screens too, pressing a cup brings them into sight" {
+  set_time_limit(120s)
+  (width, height) = each(
+    (844, 390),
+    (740, 360),
+    (667, 375),
+    (683, 650),
+    (760, 900),
+    (375, 553),
+    (320, 568),
+    (390, 844),
+    (1280, 800),
+  )
+  tab = open_phone()
+  tab.resize(width, height)
+  for (stone, color, letter) in [("The Sovereign", "green", "G"), ("The Kite", "orange", "O")] {
+    tab.tap(stone)
+    for cup in [css(".cup", text: letter), "Look back from {color}"] {
+      tab.press("escape")
+      tab.tap(cup)
+      expect_in_sight(tab, F64(width), F64(height))
+    }
+  }
+
+  expect listed_leads(tab) == ["facet 1, 79% along, at -27.0°"]
+}
