@@ -1,5 +1,6 @@
-import test_tabs { BrowserTab, css, wait }
-import ./helpers { aim_of, listed_leads, look_at, open_phone, readings }
+import random
+import test_tabs { BrowserTab, css, open_tab, wait }
+import ./helpers { aim_of, flash_and_skip, listed_leads, look_at, open_phone, readings }
 import ./rules/puzzles { puzzles }
 
 with test_tabs
@@ -95,4 +96,39 @@ test "on short and narrow screens too, pressing a cup brings them into sight" {
   }
 
   expect listed_leads(tab) == ["facet 1, 79% along, at -27.0°"]
+}
+
+const smallest_screens = [(320, 568), (375, 553), (667, 360)]
+
+// One of the smallest screens, with each side as it is, a little larger or much larger.
+fn draw_screen(edit dice: random.Rng) -> (Int, Int) {
+  (width, height) = smallest_screens[dice.below(3)]
+  growth = [1, 120, 500, 1200]
+  (width + dice.below(growth[dice.below(4)]), height + dice.below(growth[dice.below(4)]))
+}
+
+test "on any screen that README.md allows, they're in sight at their largest, and can be read" {
+  set_time_limit(120s)
+  (is_touch, seed) = (each(false, true), each(0..3))
+  tab = if is_touch { open_phone() } else { open_tab("/") }
+
+  // No cup has more than three leads. These get scores, and the longest list of cups gets its news.
+  tab.click("The Sovereign")
+  tab.click("Look back from yellow")
+  look_at(tab, 9)
+  for i in 1..=3 {
+    tab.click(css(".lead:nth-child({i})"))
+    flash_and_skip(tab)
+  }
+
+  var dice = random.new(seed)
+  for (width, height) in [smallest_screens[seed]]
+      + List.filled_by(11, _ => draw_screen(edit dice)) {
+    tab.press("escape")
+    tab.resize(width, height)
+    tab.click(if dice.below(2) == 0 { "Look back from yellow" } else { css(".cup", text: "Y") })
+    expect tab.count(css(".lead small")) == 3
+    expect_in_sight(tab, F64(width), F64(height))
+    expect tab.bounding_boxes(css(".facet-number")).all(box => box.height >= 15.0)
+  }
 }
