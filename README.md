@@ -40,7 +40,9 @@ It's written in Stet, whose pages are experimental, and has been tried only in C
 
 - Press a cup, on the bench or in the list, to look back from it. That doesn't move the lamp. Pressing
   it again, Escape or changing stones stops looking back. A finger only has to land near a cup.
-  The page scrolls if it must, to show the bench, Look at, the leads and Flash together.
+- The page scrolls if it must, to show the bench, Look at, the leads and Flash together. At ordinary text
+  size they're wholly in sight on any screen of at least 320 by 568, 375 by 553 or 667 by 360. To make
+  room, a small screen has a smaller bench with larger numbers, and puts Look at and Flash first.
 - **Look at** picks one of the 50 entry spots on the cup's striped facet. It starts at the first, and
   stops at each end. Each cup keeps its spot until the page is reloaded, or its stone is forgotten.
 - A dashed beam of the cup's color runs from its center to that spot, and on as a flash's light would.

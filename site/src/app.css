@@ -24,7 +24,8 @@ hgroup {
   align-content: start;
 }
 
-.stage { grid-area: stage; margin-inline: -0.75rem; }
+/* The bench leaves room below it for Look at, three leads and Flash. */
+.stage { grid-area: stage; margin-inline: -0.75rem; --bench-room: 100svh - 16rem; }
 
 .shelf {
   grid-area: shelf;
@@ -47,19 +48,20 @@ h1 { margin: 0; font-size: 1.5rem; font-weight: 400; }
 h1 span { color: var(--brass); font-style: italic; }
 h2 { font: 1.9rem / 1.15 var(--font-heading); }
 
-@media (min-width: 48rem) {
+/* A short screen has no room for the panel below the bench. */
+@media (min-width: 48rem), (min-width: 40rem) and (max-height: 37rem) {
   main {
     grid-template:
       "title title"
       "stage introduction"
       "stage panel" 1fr
       "shelf shelf"
-      / minmax(0, 1fr) 19rem;
+      / minmax(0, 1fr) min(19rem, 46vw);
     gap: 1rem 1.5rem;
   }
 
   /* The leads can make the panel taller than the screen. */
-  .stage { position: sticky; top: 0; align-self: start; }
+  .stage { position: sticky; top: 0; align-self: start; --bench-room: 100dvh - 1rem; }
   .shelf { --tray-columns: 9; }
 }
 

@@ -1,6 +1,6 @@
 svg {
   display: block;
-  width: min(100%, max(100dvh - 1rem, 18rem));
+  width: min(100%, max(var(--bench-room), 18rem));
   margin-inline: auto;
   scroll-margin-block: 0.25rem;
   cursor: grab;

@@ -46,6 +46,11 @@ pub fn look_from(tab: BrowserTab, stone: Str, color: Str, percent: Int) {
 
 pub fn listed_leads(tab: BrowserTab) -> List<Text> { tab.texts(css(".lead span")) }
 
+// Each is at least 15 pixels tall, which Chromium can give as 14.99999.
+pub fn expect_readable_numbers(tab: BrowserTab) {
+  expect tab.bounding_boxes(css(".facet-number")).all(box => box.height > 14.999)
+}
+
 pub fn open_phone() -> BrowserTab {
   tab = open_blank_tab()
   tab.add_touch_screen()

@@ -6,7 +6,7 @@ section {
   scroll-margin-block: 0.5rem;
 }
 
-/* There's always room for three leads, so nothing jumps as the slider moves. */
+/* There's always room for three leads of two lines each, so nothing jumps as the slider moves. */
 .leads { display: grid; grid-template-rows: repeat(3, minmax(2.25rem, auto)); gap: 0.25rem; }
 .leads p { align-self: center; color: var(--muted-foreground); font-style: italic; }
 
@@ -18,6 +18,7 @@ section {
   padding: 0 0.6rem;
   font-weight: 400;
   font-variant-numeric: tabular-nums;
+  line-height: 1.1;
   text-align: start;
   white-space: normal;
 }
@@ -26,7 +27,9 @@ section {
 .lead[aria-current="true"] { box-shadow: inset 0 0 0 1px var(--brass); }
 .invitation { color: var(--muted-foreground); font-size: 0.82rem; }
 
-/* On a phone, this goes between the bench and Flash, so that all three are in sight. */
-@media (width < 48rem) {
-  section { order: -1; }
+/* Where the sliders and the list of cups can't be in sight too, this goes first, and then Flash. */
+@media (width < 48rem), (height < 44rem), (pointer: coarse) and (height < 56rem) {
+  section { order: -1; margin-block: -0.625rem; }
+  section :global(.dial p) { margin: 0; }
+  :global(.panel:has(#look-back) #flash) { order: -1; }
 }

@@ -1,6 +1,8 @@
 import random
 import test_tabs { BrowserTab, css, open_tab, wait }
-import ./helpers { aim_of, flash_and_skip, listed_leads, look_at, open_phone, readings }
+import ./helpers {
+  aim_of, expect_readable_numbers, flash_and_skip, listed_leads, look_at, open_phone, readings,
+}
 import ./rules/puzzles { puzzles }
 
 with test_tabs
@@ -129,6 +131,6 @@ test "on any screen that README.md allows, they're in sight at their largest, an
     tab.click(if dice.below(2) == 0 { "Look back from yellow" } else { css(".cup", text: "Y") })
     expect tab.count(css(".lead small")) == 3
     expect_in_sight(tab, F64(width), F64(height))
-    expect tab.bounding_boxes(css(".facet-number")).all(box => box.height >= 15.0)
+    expect_readable_numbers(tab)
   }
 }

@@ -41,7 +41,7 @@ pub fn toggle(pressed: Target) {
   @cup = pressed
   show_beam()
 
-  // These fit on a phone's screen together, but the list of cups is a long way below them.
+  // These fit on the screen together, but the list of cups is a long way below them.
   for id in ["look-back", "flash", "bench"] { Window.scroll_into_view(id) }
 }
 

@@ -17,8 +17,14 @@ text {
   paint-order: stroke;
 }
 
-@media (max-width: 32rem) {
+@media (max-width: 32rem), (width < 48rem) and (height < 48rem) {
   text { font-size: 21px; }
+}
+
+/* Here the bench is at its smallest. */
+@media (width < 24rem), (height < 24rem), (width < 48rem) and (height < 40rem) {
+  .badge { r: 19.5px; }
+  .facet-number { font-size: 35px; }
 }
 
 /* Only here is the bench large enough for smaller numbers. */

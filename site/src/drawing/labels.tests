@@ -1,5 +1,5 @@
 import test_tabs { BoundingBox, BrowserTab, css, open_tab }
-import ../helpers { aim_at, flash_and_skip }
+import ../helpers { aim_at, expect_readable_numbers, flash_and_skip }
 import ../rules/aim { Aim, spot_count }
 import ../rules/puzzles { puzzles }
 
@@ -63,14 +63,15 @@ fn middle_of(box: BoundingBox) -> Vector {
 
 test "on any screen, each number is large, by its own facet, and clear of the ring and the flaws" {
   set_time_limit(120s)
-  (width, height) = each((390, 800), (820, 1100), (1152, 720), (1280, 672), (1920, 1080))
+  (width, height) =
+    each((320, 568), (667, 360), (390, 800), (820, 1100), (1152, 720), (1280, 672), (1920, 1080))
   tab = open_tab("/")
   tab.resize(width, height)
   for chosen in puzzles {
     tab.click(chosen.name)
     (gem, edges) = (chosen.stone, chosen.stone.outline.edges)
     expect tab.texts(css(".facet-number")) == List.filled_by(edges.size, i => "{i + 1}")
-    expect tab.bounding_boxes(css(".facet-number")).all(box => box.height >= 15.0)
+    expect_readable_numbers(tab)
 
     (numbers, badges) = (boxes_on_bench(tab, ".facet-number"), boxes_on_bench(tab, ".badge"))
     entries = List.filled_by(spot_count(gem), spot => Aim { spot, tilt: 0 })
