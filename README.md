@@ -35,6 +35,8 @@ It's written in Stet, whose pages are experimental, and has been tried only in C
 - With Sound on, each cup rings as it lights, red lowest and violet highest. The opening flash is
   silent, since a browser allows no sound before a click. A note that has begun fades out by itself.
 - Stones can be played in any order, and each has three hints. Solving one again replaces its picture.
+- When a click or a tap on a button closes a picture, its question or How to play, the next does nothing
+  if it's within half a second and 30 pixels. Keys, and presses elsewhere, work at once.
 
 ## Working back from a cup
 

@@ -3,6 +3,7 @@ import widgets/dialog
 import ./bench { Bench }
 import ./collection
 import ./controls { Controls }
+import ./double_clicks
 import ./game
 import ./help { Help }
 import ./hints { Hints }

@@ -1,4 +1,4 @@
-import test_tabs { BrowserTab, css, open_blank_tab }
+import test_tabs { BrowserTab, css, open_blank_tab, wait }
 
 pub fn aim_at(tab: BrowserTab, spot: Int, tilt: Int) {
   tab.type("Entry", "{spot}")
@@ -16,7 +16,11 @@ pub fn solve(tab: BrowserTab, stone: Str, spot: Int, tilt: Int) {
   tab.click(stone)
   aim_at(tab, spot, tilt)
   flash_and_skip(tab)
-  if tab.count(css("dialog")) > 0 { tab.click("Close") }
+  if tab.count(css("dialog")) == 0 { return }
+  tab.click("Close")
+
+  // Any sooner, the page would ask where the next click is, which needs Chromium.
+  wait(500ms)
 }
 
 // Forgets the picture of the stone that's on the bench.
