@@ -24,6 +24,11 @@ It's written in Stet, whose pages are experimental, and has been tried only in C
 - **No picture is forgotten unless the player presses "Forget it".**
 - **Pictures are to be kept safely.** Nothing that happens to one stone's picture costs a player
   another's, and neither a killed browser nor a second tab loses one.
+- **No picture stays unsaved for more than three seconds without a warning that names its stone.**
+- **While saved pictures can't be read, the page says so.**
+- **No warning about storage shows when everything has been read and saved.**
+- **A flash that's still under way in another tab solves a forgotten stone again.**
+- **The device's clock orders the changes of tabs that can't see each other.**
 
 ## Playing
 
@@ -135,7 +140,8 @@ other's changes, it's only as right as the device's clock. The proofs hold for t
 20,000.
 
 These proofs start from the records that a tab has read. **Saving, reading and removing records is only
-tested,** with full storage, damage, several tabs, a killed browser and no IndexedDB. So are the warnings.
+tested,** with full, refused and silent storage, damage, several tabs and a killed browser. So are the
+warnings, apart from the choice of stones below.
 
 | Rule | Proved | Also only tested |
 |-|-|-|
@@ -143,6 +149,7 @@ tested,** with full storage, damage, several tabs, a killed browser and no Index
 | No picture costs another, and an old aim never replaces a newer one. | A stone's picture is its newest good win, or else its newest good old aim, whatever is kept for other stones. A new win is newer than its stone's other good ones, even if the clock has been put back. A win counts as replaced only if its own stone has a newer good one. | That only replaced or forgotten wins are removed. |
 | A forgotten picture stays forgotten until its stone is solved again. | A forgotten stone has a picture exactly when it has a good win that's newer than all its forgettings. A new forgetting undoes all its stone's good wins, and no other stone's. A new win is newer than its stone's forgettings. | Which flashes count as solving it again. One that's still under way in another tab does. |
 | No picture is forgotten unless "Forget it" is pressed.* | The page calls the function that forgets only after a yes to a question. Starting a stone afresh never calls those that start a flash or keep a win. | That the yes is "Forget it", and that it's the open picture that goes. That nothing else makes a forgetting. |
+| An unsaved picture is warned of by name. | Given the wins that are overdue and those on disk, a stone is named exactly when it has a good overdue win that hasn't been forgotten, and no newer good one on disk. If it isn't named, and such a win solved it, the wins on disk solve it too. | Which wins are on disk, and that the rest are overdue once they fail or after three seconds. |
 | A picture shows the full fan of light. | Nothing. | Every ray is read back from the bench, the picture, the tray and the saved file. |
 
 ### Working back
@@ -181,13 +188,15 @@ earlier line, and then the lower facet. Light that was dropped for being faint i
 The five `tested claim`s in game.stet, ledger.stet and looking.stet are checked as the page's tests run.
 The geometry and optics are compared, ray by ray, with a model in rules/ray.tests that works in angles.
 So is the beam from every cup to every spot, and its leads are compared with a model in
-rules/leads.tests. The size and place of every facet's number are measured on five screens, and their
-colors were only judged by eye.
+rules/leads.tests. The size and place of every facet's number are measured on seven screens, and their
+colors were only judged by eye. That Look at fits with the bench, the leads and Flash is measured on the
+smallest screens and on larger ones drawn at random. Double clicks and taps are tried on every button that
+closes a dialog.
 
 A page test can't hear, so sound.tests gives the page a fake speaker, and checks which notes it's asked
 for, and when. A script in test/ then records the built site's own sound in Chromium, and finds those
 notes in it. Nothing checks that a real device plays them. The other scripts there kill the browser,
-race its tabs, and take its IndexedDB away.
+race its tabs, and take its storage away or hold it up.
 
 ## Where it isn't like nature
 
@@ -208,4 +217,5 @@ race its tabs, and take its IndexedDB away.
 
 It uses Stet's look, icons, dialog and shortcuts. It leaves out tabs, because the tray is a grid of
 pictures that changes the whole page and not one panel, and toasts, because the news of a flash has
-to stay while the next is aimed, and a warning about storage has to cover nothing and stay while it's true.
+to stay while the next is aimed, and a warning about pictures has to cover nothing and stay while it's
+true. Stet's own notice still says when the Sound switch can't be saved.
