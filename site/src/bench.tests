@@ -63,6 +63,18 @@ test "pressing a cup looks back from it, and never moves the lamp, even if the p
   expect chosen_cups(tab).is_empty() and aim_of(tab) != (175, -30)
 }
 
+test "the right mouse button neither aims nor chooses a cup" {
+  tab = open_tab("/")
+  tab.click("The Kite")
+  for place in [css("#bench"), css(".cup", text: "O")] {
+    tab.right_click(place)
+    expect aim_of(tab) == (175, -30) and chosen_cups(tab).is_empty()
+  }
+
+  tab.click(css("#bench"))
+  expect aim_of(tab) != (175, -30)
+}
+
 test "on a phone, a finger that just misses a cup gets the nearest, however crowded they are" {
   tab = open_phone()
   tab.click("The Sovereign")

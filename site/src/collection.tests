@@ -279,6 +279,19 @@ test "a damaged record costs only its own picture, until that stone is solved ag
   expect tab.is_visible("2 of 9 stones solved")
 }
 
+test "the win before shows if the newest is damaged, with no warning" {
+  tab = open_tab("/")
+  solve(tab, "The Prism", 110, -135)
+  solve(tab, "The Prism", 110, -134)
+  newest = "prism-{Clock.now().ms()}"
+  expect tab.stored_file("one-flash-wins/{newest}") is not none
+  store_win(tab, newest, "nonsense")
+  other = open_tab("/")
+  wait(4s)
+  expect other.is_visible("1 of 9 stones solved") and warnings(other).is_empty()
+  expect caption_of(other, "The Prism") == "One flash, in by facet 3 at -67.5°."
+}
+
 test "a win takes the place of its stone's record, even if the clock has been put back" {
   tab = open_tab("/")
   later = `{"puzzle_id":"prism","aim":{"spot":110,"tilt":-135},"time":"2999-01-01T00:00:00Z"}`

@@ -56,6 +56,12 @@ test "the list says why a glint from the striped facet crossed its cup and didn'
   expect news_after("The Prism", 0, -147, "Violet") == "only glanced off the outside"
 }
 
+test "a ray that misses by a hair is said to be 0.1° wide, and never 0.0°" {
+  // Red misses by less than 0.05°.
+  expect news_after("The Prism", 108, -130, "Red") == "right facet, but 0.1° wide"
+  expect news_after("The Prism", 108, -130, "Violet") == "lit, with 76% of its light"
+}
+
 test "the other ways to miss each have their own words" {
   // This is 9.54%, which mustn't be rounded up to enough.
   expect news_after("The Peppered Pear", 12, 43, "Violet") == "too faint: 9%, and needs 10%"

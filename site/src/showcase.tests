@@ -1,8 +1,20 @@
-import test_tabs { css, open_tab }
-import ./helpers { aim_at, flash_and_skip }
+import test_tabs { css, open_tab, wait }
+import ./helpers { aim_at, aim_of, flash_and_skip, readings }
 import ./rules/puzzles { puzzles }
 
 with test_tabs
+
+test "The Prism can be solved just as README.md says" {
+  tab = open_tab("/")
+  tab.set_frame_rate(10)
+  expect aim_of(tab) == (124, -96) and readings(tab) == ["facet 3, 49% along", "-48.0°"]
+  for _ in 0..8 { tab.click("Angle back a step") }
+  expect aim_of(tab) == (124, -104) and readings(tab)[1] == "-52.0°"
+  tab.click("Flash")
+  wait(30s)
+  expect tab.is_visible("The Prism, solved")
+  expect tab.texts(css("dialog p")) == ["One flash, in by facet 3 at -52.0°."]
+}
 
 test "the whole game can be played through" {
   set_time_limit(120s)

@@ -87,3 +87,44 @@ test "full storage can still be read, and a hidden tab that hears of a win has n
   wait(5s)
   expect tab.is_visible("1 of 9 stones solved") and on_the_page(tab).is_empty()
 }
+
+test "unsaved pictures are named in the tray's order, below a forgetting that wasn't saved" {
+  tab = open_with_full_storage()
+  solve(tab, "The Kite", 10, -35)
+  solve(tab, "The Prism", 110, -135)
+  solve(tab, "The Shard", 231, -135)
+  ending = "couldn't be saved, and may be lost when this tab closes."
+  expect on_the_page(tab) == ["The pictures of The Prism, The Shard and The Kite {ending}"]
+  forget_it(tab)
+  expect on_the_page(tab) == [
+    "This browser couldn't save the change, so The Shard's picture may come back.",
+    "The pictures of The Prism and The Kite {ending}",
+  ]
+}
+
+test "the browser asks before a tab is closed only while a picture is unsaved" {
+  (wins, questions) = each((0, 0), (1, 1), (2, 0))
+  tab = open_tab("/")
+  if wins >= 1 {
+    tab.set_storage_full(true)
+    solve(tab, "The Kite", 10, -35)
+  }
+
+  if wins >= 2 {
+    tab.set_storage_full(false)
+    solve(tab, "The Prism", 110, -135)
+  }
+
+  // A reload leaves the page as closing does, and keeps the tab to ask about.
+  tab.reload()
+  expect tab.browser_messages() == List.filled(questions, "Leave site?")
+}
+
+test "a Sound switch that can't be saved gets Stet's notice, and no warning about pictures" {
+  tab = open_with_full_storage()
+  tab.click("Sound on")
+  expect tab.is_visible("Sound off") and tab.is_visible("Dismiss")
+  expect tab.is_visible("Your changes couldn't be saved on this device.")
+  wait(4s)
+  expect on_the_page(tab).is_empty()
+}

@@ -1,5 +1,5 @@
 import test_tabs { BoundingBox, BrowserTab, css, open_tab }
-import ../helpers { aim_at, expect_readable_numbers, flash_and_skip }
+import ../helpers { aim_at, expect_readable_numbers, flash_and_skip, forget_it, solve }
 import ../rules/aim { Aim, spot_count }
 import ../rules/puzzles { puzzles }
 
@@ -36,6 +36,18 @@ test "no ray of the opening flash, nor its haze, crosses the coaching text" {
       expect lines.all(line => gap_between(line, point) > 4.0 + 0.07 * along)
     }
   }
+}
+
+test "The Prism's coaching shows only while no stone is solved" {
+  tab = open_tab("/")
+  expect tab.is_visible("Drag the white ring")
+  solve(tab, "The Kite", 10, -35)
+  tab.click("The Prism")
+  expect not tab.is_visible("Drag the white ring")
+  tab.click("The Kite")
+  forget_it(tab)
+  tab.click("The Prism")
+  expect tab.is_visible("Drag the white ring")
 }
 
 // The boxes of some elements, in the bench's own units.
