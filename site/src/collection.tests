@@ -1,3 +1,4 @@
+import json
 import random
 import test_tabs { BrowserTab, css, open_blank_tab, open_tab, wait }
 import ./helpers { aim_at, flash_and_skip, forget_it, lit_cups, readings, solve }

@@ -7,6 +7,7 @@ import ./rules/flash { Flash }
 import ./rules/outcome { is_lit }
 import ./rules/puzzles { puzzles }
 import ./rules/spectrum { Color }
+import ./saving/reading
 import ./sound
 import ./tries
 
@@ -115,8 +116,7 @@ pub fn fire() {
 }
 
 task open_bench {
-  // A browser that never answers mustn't stop anyone from playing.
-  await race(() => await until not collection.is_loading, () => await sleep(3s))
+  await reading.wait_for_first_read()
   @position = collection.first_unsolved(0) else 0
   @has_opened = true
 

@@ -1,9 +1,10 @@
 // What the page says when the browser's storage lets it down.
 import ./collection
 import ./rules/puzzle { Puzzle }
+import ./saving/reading
 
 pub view Warnings() {
-  if collection.is_unread {
+  if reading.is_incomplete {
     <Warning>
       "Your saved pictures couldn't be read, so some may be missing. Reloading tries again."
     </Warning>
