@@ -2,6 +2,15 @@
 import ./collection
 import ./rules/puzzle { Puzzle }
 import ./saving/reading
+import ./saving/records
+
+// Only a stone's first picture opens by itself, and the page's warning may be off the screen.
+task bring_unsaved_into_sight {
+  run while records.win_backlog.times_overdue > 0
+  restart on records.win_backlog.times_overdue
+
+  Window.scroll_into_view("unsaved")
+}
 
 pub view Warnings() {
   if reading.is_incomplete {

@@ -1,7 +1,8 @@
 // Whether the saved pictures have been read.
 import storage
+import ./backlog { patience }
 import ./old_aims
-import ./records { patience, wins_name }
+import ./records { wins_name }
 
 live is_loading = records.wins.is_loading or records.forgettings.is_loading
 
