@@ -7,6 +7,7 @@ import ./rules/flash { Flash }
 import ./rules/outcome { is_lit }
 import ./rules/puzzles { puzzles }
 import ./rules/spectrum { Color }
+import ./rules/target { Target }
 import ./saving/reading
 import ./sound
 import ./tries
@@ -22,18 +23,20 @@ pub var phase = Phase.aiming
 pub var fired: Flash? = none
 pub var time = 0
 
-// A flash wins only once, so that watching it again can't replace a newer picture.
-var has_won = false
+// What that flash may still count as. Each happens only once, so that watching it again can't
+// replace a newer picture or add a try. Only a flash that the player fired is a try.
+data Chances { can_win: Bool = false, can_be_try: Bool = false }
 
-// A flash that the player fired becomes a try when it first reaches its end.
-var is_try_pending = false
+var chances = Chances {}
 
 // A color of that flash that the player has picked out.
 pub var followed: Color? = none
 
-// When a stone is first solved, its picture opens as soon as the flash has played out.
-pub var is_showing_picture = false
-var has_new_picture = false
+// A stone's first picture is due from its win, and opens when a flash that lights every cup plays
+// out. That needn't be the flash that won, so this belongs to the stone on the bench.
+type PictureState = closed | due | open
+
+var picture = PictureState.closed
 
 // Each stone keeps its aim while another is on the bench.
 var aims = Map<Text, Aim>()
@@ -44,6 +47,7 @@ pub live aimed = @puzzle.flash(@aim)
 pub live end = @fired?.end() else 0
 
 pub live has_ended = @fired is not none and @time >= @end
+pub live is_showing_picture = @picture == :open
 
 pub live lit = @puzzle.targets.filter(target => {
   @phase != :aiming and @fired is some(shown) and is_lit(shown, target, @time)
@@ -85,8 +89,7 @@ fn clear_bench() {
 }
 
 pub fn show_picture(is_shown: Bool) {
-  @is_showing_picture = is_shown
-  @has_new_picture = false
+  @picture = if is_shown { :open } else { :closed }
 }
 
 pub fn set_aim(next: Aim) {
@@ -111,8 +114,7 @@ pub fn nudge(spots: Int = 0, tilt: Int = 0) {
 pub fn fire() {
   sound.prepare()
   looking.hide_beam()
-  @is_try_pending = true
-  start_flash()
+  start_flash(can_be_try: true)
 }
 
 task open_bench {
@@ -122,13 +124,13 @@ task open_bench {
 
   // A newcomer is shown one flash, which nearly solves the first stone.
   is_still = Window.matches_media("(prefers-reduced-motion: reduce)")
-  if collection.solved.is_empty() and not is_still { start_flash() }
+  if collection.solved.is_empty() and not is_still { start_flash(can_be_try: false) }
 }
 
-fn start_flash() {
+fn start_flash(can_be_try: Bool) {
   @fired = @aimed
   @time = 0
-  @has_won = false
+  @chances = Chances { can_win: true, can_be_try }
   @phase = :playing
 }
 
@@ -139,29 +141,38 @@ pub fn toggle_followed(color: Color) {
 pub fn stop_at(moment: Int) {
   if @phase == :aiming { return }
   @phase = :stopped
-  go_to(moment)
+  run_flash_to(moment)
 }
 
 pub fn finish() {
   stop_at(@end)
-  if @is_all_lit and @has_new_picture { show_picture(true) }
+  if @is_all_lit and @picture == :due { show_picture(true) }
 }
 
-fn go_to(moment: Int) {
+// The game's main events all happen here, whether the flash is playing, wound or skipped.
+fn run_flash_to(moment: Int) {
   lit_before = @lit
   @time = min(moment, @end)
-  newly_lit = @lit.filter(target => not lit_before.has(target))
-  for target in newly_lit { sound.ring(target.color) }
-  if @is_all_lit and not @has_won {
-    @has_won = true
-    if not collection.solved.has(@puzzle) { @has_new_picture = true }
-    collection.keep(@puzzle, @aim)
-  }
+  ring_newly_lit(lit_before)
+  if @is_all_lit and @chances.can_win { keep_win() }
+  if @has_ended and @chances.can_be_try { record_try() }
+}
 
-  if @has_ended and @is_try_pending {
-    @is_try_pending = false
-    tries.record(@aim, @lit.size)
+fn ring_newly_lit(lit_before: [Target]) {
+  for target in @lit {
+    if not lit_before.has(target) { sound.ring(target.color) }
   }
+}
+
+fn keep_win() {
+  @chances.can_win = false
+  if not collection.solved.has(@puzzle) { @picture = :due }
+  collection.keep(@puzzle, @aim)
+}
+
+fn record_try() {
+  @chances.can_be_try = false
+  tries.record(@aim, @lit.size)
 }
 
 task play {
@@ -174,7 +185,7 @@ task play {
     // A hidden tab gets no frames, so a long gap counts as a short one.
     seconds = min(now - last_frame, 100.0) / 1000.0
     last_frame = now
-    go_to(@time + (seconds * ticks_a_second(@time)).to_int_clamped())
+    run_flash_to(@time + (seconds * ticks_a_second(@time)).to_int_clamped())
   }
 
   finish()
