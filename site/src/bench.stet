@@ -2,7 +2,7 @@
 import ./collection
 import ./drawing/back_beam { BackBeam, LookMarks }
 import ./drawing/fan { Fan }
-import ./drawing/fittings { Cup, GhostLamp, Lamp, Rail, Stripes, lamp_middle }
+import ./drawing/fittings { CupOnBench, GhostLamp, Lamp, Rail, Stripes, lamp_middle }
 import ./drawing/gem { Gem }
 import ./drawing/guide { Guide }
 import ./drawing/hint_marks { HintMarks }
@@ -11,8 +11,8 @@ import ./game
 import ./hints
 import ./looking
 import ./rules/aim { Aim }
+import ./rules/cup { Cup }
 import ./rules/geometry { Vector }
-import ./rules/target { Target }
 
 const size = 810.0
 
@@ -26,7 +26,7 @@ const fitting_radius = 24.0
 // A press on a ghost lamp may wobble by this many pixels before it's a drag.
 const wobble = 10.0
 
-type Handle = entry | lamp | cup(Target) | ghost_lamp(Aim)
+type Handle = entry | lamp | cup(Cup) | ghost_lamp(Aim)
 data Drag { pointer: Int, handle: Handle, start: Vector }
 
 var drag: Drag? = none
@@ -45,7 +45,7 @@ fn handle_at(event: PointerEvent) -> Handle {
   }
 
   // Their reaches overlap, so the nearest takes the press.
-  cups = game.puzzle.targets.map(target => (Handle.cup(target), target.center))
+  cups = game.puzzle.cups.map(cup => (Handle.cup(cup), cup.center))
   ghosts = looking.ghost_lamps.map(aim => (Handle.ghost_lamp(aim), lamp_middle(stone, aim)))
   (nearest, middle) = (cups + ghosts).min_by(it => it.1.distance_to(point)) else return :lamp
   limit = if event.touch { max(fitting_radius, reach) } else { fitting_radius }
@@ -56,7 +56,7 @@ fn grab(event: PointerEvent) {
   if event.button != 0 { return }
   handle = handle_at(event)
   @drag = Drag { pointer: event.id, handle, start: point_of(event) }
-  if handle is :cup(target) { looking.toggle(target) }
+  if handle is :cup(cup) { looking.toggle(cup) }
   pull(event)
 }
 
@@ -104,7 +104,7 @@ pub view Bench() {
     <Rail/>
     if game.position == 0 and collection.solved.is_empty() { <Coaching/> }
     <Gem stone={@stone}/>
-    <Stripes stone={@stone} targets={game.puzzle.targets}/>
+    <Stripes stone={@stone} cups={game.puzzle.cups}/>
     if game.fired is some(fired) {
       <g class="light" class.afterglow={game.phase == :aiming}>
         <Fan flash={fired} time={game.time} followed={game.followed}/>
@@ -112,8 +112,8 @@ pub view Bench() {
     }
     if game.phase == :aiming { <Guide flash={game.aimed}/> }
     if looking.shown_beam is some(beam) { <BackBeam beam={beam}/> }
-    for target in game.puzzle.targets {
-      <Cup stone={@stone} target={target} is_lit={game.lit.has(target)}/>
+    for cup in game.puzzle.cups {
+      <CupOnBench stone={@stone} cup={cup} is_lit={game.lit.has(cup)}/>
     }
     if hints.latest is some(hint) { <HintMarks puzzle={game.puzzle} hint={hint}/> }
     if looking.look is some(look) {

@@ -78,9 +78,9 @@ test "the right mouse button neither aims nor chooses a cup" {
 test "on a phone, a finger that just misses a cup gets the nearest, however crowded they are" {
   tab = open_phone()
   tab.click("The Sovereign")
-  for target in puzzles[8].targets {
-    touch(tab, target.center * 0.88)
-    expect chosen_cups(tab) == [target.color.label] and aim_of(tab) == (425, 0)
+  for cup in puzzles[8].cups {
+    touch(tab, cup.center * 0.88)
+    expect chosen_cups(tab) == [cup.color.label] and aim_of(tab) == (425, 0)
   }
 }
 

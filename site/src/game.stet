@@ -3,11 +3,11 @@ import ./collection
 import ./hints
 import ./looking
 import ./rules/aim { Aim }
+import ./rules/cup { Cup }
 import ./rules/flash { Flash }
 import ./rules/outcome { is_lit }
 import ./rules/puzzles { puzzles }
 import ./rules/spectrum { Color }
-import ./rules/target { Target }
 import ./saving/reading
 import ./sound
 import ./tries
@@ -49,13 +49,13 @@ pub live end = @fired?.end() else 0
 pub live has_ended = @fired is not none and @time >= @end
 pub live is_showing_picture = @picture == :open
 
-pub live lit = @puzzle.targets.filter(target => {
-  @phase != :aiming and @fired is some(shown) and is_lit(shown, target, @time)
+pub live lit = @puzzle.cups.filter(cup => {
+  @phase != :aiming and @fired is some(shown) and is_lit(shown, cup, @time)
 })
 
-pub live is_all_lit = @lit.size == @puzzle.targets.size
+pub live is_all_lit = @lit.size == @puzzle.cups.size
 
-tested claim @is_all_lit == every target in @puzzle.targets { @lit.has(target) }
+tested claim @is_all_lit == every cup in @puzzle.cups { @lit.has(cup) }
 
 // The flash that lit the cups is the one that the lamp is aimed for, which is the aim that's kept.
 tested claim if @is_all_lit { @puzzle.is_solved_by(@aim) }
@@ -158,9 +158,9 @@ fn run_flash_to(moment: Int) {
   if @has_ended and @chances.can_be_try { record_try() }
 }
 
-fn ring_newly_lit(lit_before: [Target]) {
-  for target in @lit {
-    if not lit_before.has(target) { sound.ring(target.color) }
+fn ring_newly_lit(lit_before: [Cup]) {
+  for cup in @lit {
+    if not lit_before.has(cup) { sound.ring(cup.color) }
   }
 }
 

@@ -49,7 +49,7 @@ test "choosing a cup from the list brings them into sight, for every stone" {
   tab.resize(width, height)
   for chosen in puzzles {
     tab.tap(chosen.name)
-    tab.tap("Look back from {chosen.targets[chosen.targets.size - 1].color.name}")
+    tab.tap("Look back from {chosen.cups[chosen.cups.size - 1].color.name}")
     expect_in_sight(tab, F64(width), F64(height))
   }
 }

@@ -2,13 +2,13 @@
 import ./collection
 import ./game
 import ./rules/aim { Aim }
+import ./rules/cup { Cup }
 import ./rules/flash { Beam }
 import ./rules/leads { FacetSpot, Lead, Look, leads_from }
 import ./rules/spectrum { Color }
-import ./rules/target { Target }
 import ./sound
 
-pub var cup: Target? = none
+pub var cup: Cup? = none
 
 // A flash hides the beam and the ghost lamps, until a cup is chosen or its spot moves.
 var is_beam_hidden = false
@@ -31,9 +31,9 @@ pub live ghost_lamps: List<Aim> = if @is_beam_hidden { [] } else { @leads.map(le
 // The beam is never on the bench with a flash that's under way, or with a lit cup.
 tested claim if @shown_beam is not none { game.phase == :aiming and game.lit.is_empty() }
 
-tested claim if @cup is some(cup) { game.puzzle.targets.has(cup) }
+tested claim if @cup is some(cup) { game.puzzle.cups.has(cup) }
 
-pub fn toggle(pressed: Target) {
+pub fn toggle(pressed: Cup) {
   claim sound.ring never called and collection.keep never called
   claim game.set_aim never called
 

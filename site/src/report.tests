@@ -129,7 +129,7 @@ test "all round each stone, a cup with no nearer miss is told its color's larges
     flash_and_skip(tab)
     for i, news in tab.texts(css(".verdict span")) {
       if nearer.any(words => news.contains(words)) { continue }
-      cup = chosen.targets[i]
+      cup = chosen.cups[i]
       expect news == largest_share_line(fired.beam(cup.color).rays, chosen.stone, cup.facet)
       checked += 1
     }

@@ -25,4 +25,4 @@ pub view BestTry() {
   </button>
 }
 
-fn score_words(cups_lit: Int) -> Text { "lit {cups_lit} of {game.puzzle.targets.size}" }
+fn score_words(cups_lit: Int) -> Text { "lit {cups_lit} of {game.puzzle.cups.size}" }

@@ -1,10 +1,10 @@
 // A beam that's shone back from a cup. It's all there at once, in dashes and arrowheads and with no
 // glow, so that it isn't taken for a flash.
+import ../rules/cup { needed_brightness }
 import ../rules/flash { Beam }
 import ../rules/geometry { Vector }
 import ../rules/ray { Ray }
 import ../rules/spectrum { full_brightness }
-import ../rules/target { needed_brightness }
 import ./paths { placement, points }
 
 // A shorter ray has no room for an arrowhead.

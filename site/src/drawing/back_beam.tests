@@ -20,7 +20,7 @@ test "the beam runs from the cup's center to the spot, in the cup's color and wi
 }
 
 test "every ray of the longest beam is drawn at once" {
-  rays = Look { cup: puzzles[8].targets[5], spot: 26 }.beam(puzzles[8].stone).rays
+  rays = Look { cup: puzzles[8].cups[5], spot: 26 }.beam(puzzles[8].stone).rays
   lines = rays.filter(it => it.length > 0.0).map(it => {
     ".back-beam polyline[points='{points([it.light.course.from, it.end_point()])}']"
   })

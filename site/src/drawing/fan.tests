@@ -63,7 +63,7 @@ test "each stone's picture has its whole fan, its flaws and its cups" {
   expect_whole_fan(tab, place, fired, fired.end())
   expect tab.count(css("{place} .outline")) == 1
   expect tab.count(css("{place} .part")) == chosen.stone.parts.size
-  for cup in chosen.targets {
+  for cup in chosen.cups {
     center = "[cx='{cup.center.x}'][cy='{cup.center.y}']"
     expect tab.count(css("{place} circle{center}[fill='{cup.color.paint}']")) == 1
   }

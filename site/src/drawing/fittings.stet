@@ -1,10 +1,10 @@
-// The brass on the bench: the rail, the lamp, its ghosts and the targets' cups.
+// The brass on the bench: the rail, the lamp, its ghosts and the cups.
 import math { tau }
 import ../rules/aim { Aim }
+import ../rules/cup { Cup, cup_radius }
 import ../rules/geometry { Vector, rail_radius }
 import ../rules/spectrum { Color }
 import ../rules/stone { Stone }
-import ../rules/target { Target, target_radius }
 import ./paths { placement, points }
 
 const barrel = "M 0 -13 L -13 -9 H -35 q -4 0 -4 4 v 10 q 0 4 4 4 H -13 L 0 13 Z"
@@ -57,14 +57,14 @@ pub view GhostLamp(stone: Stone, aim: Aim, color: Color) {
   />
 }
 
-pub view Cup(stone: Stone, target: Target, is_lit: Bool) {
-  live toward_facet = stone.outline.edges[target.facet].point_at(0.5) - target.center
+pub view CupOnBench(stone: Stone, cup: Cup, is_lit: Bool) {
+  live toward_facet = stone.outline.edges[cup.facet].point_at(0.5) - cup.center
 
   <g
     class="cup"
     class.lit={is_lit}
-    color={target.color.paint}
-    transform="translate({target.center.x} {target.center.y})"
+    color={cup.color.paint}
+    transform="translate({cup.center.x} {cup.center.y})"
   >
     <path
       class="claw"
@@ -72,23 +72,23 @@ pub view Cup(stone: Stone, target: Target, is_lit: Bool) {
       d="M 0 -19.5 A 19.5 19.5 0 0 0 0 19.5"
     />
     if is_lit {
-      <circle class="ripple" r={target_radius}/>
+      <circle class="ripple" r={cup_radius}/>
       <path class="glint" d="M 0 -46 L 3 -3 L 46 0 L 3 3 L 0 46 L -3 3 L -46 0 L -3 -3 Z"/>
     }
-    <circle class="bowl" r={target_radius - 1.0}/>
-    <text y="5.5">{target.color.label.first_bytes(1)}</text>
+    <circle class="bowl" r={cup_radius - 1.0}/>
+    <text y="5.5">{cup.color.label.first_bytes(1)}</text>
   </g>
 }
 
-// Each target's facet has a stripe in its color. Stripes on the same facet lie side by side.
-pub view Stripes(stone: Stone, targets: List<Target>) {
-  for i, target in targets {
-    edge = stone.outline.edges[target.facet]
-    lane = targets[..i].count(other => other.facet == target.facet)
+// Each cup's facet has a stripe in its color. Stripes on the same facet lie side by side.
+pub view Stripes(stone: Stone, cups: List<Cup>) {
+  for i, cup in cups {
+    edge = stone.outline.edges[cup.facet]
+    lane = cups[..i].count(other => other.facet == cup.facet)
     offset = edge.normal() * (6.0 + 5.0 * F64(lane))
     <polyline
       class="stripe"
-      stroke={target.color.paint}
+      stroke={cup.color.paint}
       points={points([edge.from + offset, edge.to + offset])}
     />
   }

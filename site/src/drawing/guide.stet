@@ -1,8 +1,8 @@
 // The faint lines that help with aiming. They show only bright light, for its first few turns, and
 // stop just outside the stone, so it still takes a flash to find out.
+import ../rules/cup { needed_brightness }
 import ../rules/flash { Flash }
 import ../rules/ray { Ray }
-import ../rules/target { needed_brightness }
 import ./paths { points }
 
 const turns_shown = 5

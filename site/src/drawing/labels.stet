@@ -1,10 +1,10 @@
 // Writing on the bench: first instructions, the facets' numbers, and the angles along one color's
 // path.
+import ../rules/cup { needed_brightness }
 import ../rules/flash { Beam }
 import ../rules/geometry { Edge, Vector }
 import ../rules/ray { Ray }
 import ../rules/stone { Stone }
-import ../rules/target { needed_brightness }
 
 const badge_radius = 18.0
 

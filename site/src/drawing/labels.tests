@@ -115,7 +115,7 @@ test "nothing is drawn over the numbers, and they hide no angle, before, in or a
     tab.click("Hint")
     aim_at(tab, chosen.answer.spot, chosen.answer.tilt + 9)
     expect_numbers_on_top(tab, chosen.stone)
-    tab.click("Look back from {chosen.targets[0].color.name}")
+    tab.click("Look back from {chosen.cups[0].color.name}")
     expect tab.count(css(".back-beam")) == 1
     expect_numbers_on_top(tab, chosen.stone)
     tab.click("Flash")

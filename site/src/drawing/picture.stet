@@ -27,16 +27,16 @@ pub view Picture(number: Int, puzzle: Puzzle, aim: Aim) {
     <Gem stone={puzzle.stone}/>
     <Fan flash={@flash} time={@flash.end()}/>
     <rect x="-370" y="-370" width="740" height="740" fill="url(#fade-{number})"/>
-    for target in puzzle.targets {
+    for cup in puzzle.cups {
       <circle
-        cx={target.center.x}
-        cy={target.center.y}
+        cx={cup.center.x}
+        cy={cup.center.y}
         r="17"
         fill={night}
-        stroke={target.color.paint}
+        stroke={cup.color.paint}
         stroke-width="1.5"
       />
-      <circle cx={target.center.x} cy={target.center.y} r="11" fill={target.color.paint}/>
+      <circle cx={cup.center.x} cy={cup.center.y} r="11" fill={cup.color.paint}/>
     }
   </svg>
 }

@@ -1,10 +1,10 @@
 // The whole life of one flash: every ray of each of its seven colors.
 import ./aim { Aim }
+import ./cup { Cup }
 import ./geometry { Course }
 import ./ray { Light, Ray, comes_from, follow, is_caught_fairly, is_lost_fairly, is_turned_fairly }
 import ./spectrum { Color, full_brightness }
 import ./stone { Stone }
-import ./target { Target }
 
 // No flash comes near this. It's here so that a new stone that holds light for ever fails the test
 // of every aim, and doesn't hang it.
@@ -30,8 +30,8 @@ spec fn set_off_by(light: Light, time: Int) -> Int {
   if time >= light.start { light.brightness } else { 0 }
 }
 
-spec fn ends_fairly(ray: Ray, color: Color, stone: Stone, targets: [Target]) -> Bool {
-  is_caught_fairly(ray, color, targets)
+spec fn ends_fairly(ray: Ray, color: Color, stone: Stone, cups: [Cup]) -> Bool {
+  is_caught_fairly(ray, color, cups)
     and is_lost_fairly(ray, stone)
     and is_turned_fairly(ray, color, stone)
 }
@@ -56,14 +56,14 @@ spec fn has_source(light: Light, earlier: [Ray], course: Course) -> Bool {
   }
 }
 
-pub fn Flash.new(stone: Stone, targets: [Target], aim: Aim) -> Flash {
+pub fn Flash.new(stone: Stone, cups: [Cup], aim: Aim) -> Flash {
   claim every beam in result.beams { is_unbroken(beam.rays, aim.course(stone)) }
   claim every beam in result.beams {
-    every ray in beam.rays { ends_fairly(ray, beam.color, stone, targets) }
+    every ray in beam.rays { ends_fairly(ray, beam.color, stone, cups) }
   }
 
   course = aim.course(stone)
-  Flash { beams: Color.all.map(color => trace_beam(color, course, stone, targets)) }
+  Flash { beams: Color.all.map(color => trace_beam(color, course, stone, cups)) }
 }
 
 // Shines one color along any course. There are no cups in its way, so none catches it.
@@ -77,10 +77,10 @@ pub fn Beam.shone(color: Color, course: Course, stone: Stone) -> Beam {
   trace_beam(color, course, stone, [])
 }
 
-fn trace_beam(color: Color, course: Course, stone: Stone, targets: [Target]) -> Beam {
+fn trace_beam(color: Color, course: Course, stone: Stone, cups: [Cup]) -> Beam {
   claim result.color == color
   claim is_unbroken(result.rays, course)
-  claim every ray in result.rays { ends_fairly(ray, color, stone, targets) }
+  claim every ray in result.rays { ends_fairly(ray, color, stone, cups) }
 
   var rays = List<Ray>()
   var waiting: List<Light> = [Light { course, brightness: full_brightness }]
@@ -94,7 +94,7 @@ fn trace_beam(color: Color, course: Course, stone: Stone, targets: [Target]) -> 
     }
 
     if light.turns > most_turns { panic("the stone never lets this light go") }
-    ray = follow(light, color, stone, targets)
+    ray = follow(light, color, stone, cups)
     waiting.append(ray.offspring())
     rays.push(ray)
   }

@@ -9,8 +9,8 @@ fn brightest_exit(flash: Flash, color: Color) -> Ray {
   exits.max_by(ray => ray.light.brightness) else panic("no light left the stone")
 }
 
-fn colors_caught(target: Target) -> List<Color> {
-  beams = Flash(block(:glass), [target], head_on).beams
+fn colors_caught(cup: Cup) -> List<Color> {
+  beams = Flash(block(:glass), [cup], head_on).beams
   beams.filter(beam => beam.rays.any(ray => ray.fate is :caught)).map(beam => beam.color)
 }
 
@@ -51,19 +51,19 @@ test "carbon swallows light, and so does a corner" {
   expect flash.beams.all(beam => beam.rays.all(ray => ray.light.exit_facet is none))
 }
 
-test "a target in white light takes only its own color" (color: Color) {
-  expect colors_caught(Target { color, facet: 2, center: Vector { y: 200.0 } }) == [color]
+test "a cup in white light takes only its own color" (color: Color) {
+  expect colors_caught(Cup { color, facet: 2, center: Vector { y: 200.0 } }) == [color]
 }
 
-test "a target takes nothing from another facet, or from a ray that passes it or points away" {
-  expect colors_caught(Target { color: :red, facet: 1, center: Vector { y: 200.0 } }).is_empty()
-  expect colors_caught(Target { color: :red, facet: 2, center: Vector { x: 20.0, y: 200.0 } })
+test "a cup takes nothing from another facet, or from a ray that passes it or points away" {
+  expect colors_caught(Cup { color: :red, facet: 1, center: Vector { y: 200.0 } }).is_empty()
+  expect colors_caught(Cup { color: :red, facet: 2, center: Vector { x: 20.0, y: 200.0 } })
     .is_empty()
-  expect colors_caught(Target { color: :red, facet: 2, center: Vector { y: -200.0 } }).is_empty()
+  expect colors_caught(Cup { color: :red, facet: 2, center: Vector { y: -200.0 } }).is_empty()
 }
 
 test "a glint off the outside of a facet hasn't left by it, so it passes over the cup" {
-  cup = Target { color: :green, facet: 0, center: Vector { x: 42.0, y: -200.0 } }
+  cup = Cup { color: :green, facet: 0, center: Vector { x: 42.0, y: -200.0 } }
   rays = Flash(block(:diamond), [cup], Aim { spot: 10, tilt: -90 }).beam(:green).rays
   crossing =
     rays.filter(ray => ray.light.turns == 1 and cup.distance_along(ray.light.course) is not none)

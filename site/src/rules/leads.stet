@@ -1,6 +1,7 @@
 // Light takes the same path both ways, so shining back from a cup shows where a flash could come
 // from.
 import ./aim { Aim, aim_back_along, spots_per_facet }
+import ./cup { Cup, needed_brightness }
 import ./flash { Beam, Flash }
 import ./geometry { Course }
 import ./outcome { caught_in_all, is_lit }
@@ -8,13 +9,12 @@ import ./puzzle { Puzzle }
 import ./ray { Ray, is_lost_fairly, is_turned_fairly }
 import ./spectrum { full_brightness }
 import ./stone { Stone }
-import ./target { Target, needed_brightness }
 
 // An entry spot, counted from the start of its own facet.
 pub type FacetSpot = Int where 0 <= it < spots_per_facet
 
 // A cup, and the spot on its striped facet that it's looking at.
-pub data Look { cup: Target, spot: FacetSpot }
+pub data Look { cup: Cup, spot: FacetSpot }
 
 // The head-on aim at that spot, which says where it is.
 pub fn Look.place(self) -> Aim { Aim { spot: @cup.facet * spots_per_facet + @spot, tilt: 0 } }
@@ -35,7 +35,7 @@ pub fn Look.beam(self, stone: Stone) -> Beam {
 pub data Lead { aim: Aim, brightness: Int }
 
 // The leads that the rays of a cup's beam give.
-pub fn leads_from(rays: [Ray], cup: Target, puzzle: Puzzle) -> List<Lead> {
+pub fn leads_from(rays: [Ray], cup: Cup, puzzle: Puzzle) -> List<Lead> {
   // A lead is never false.
   claim every lead in result { would_light(lead.aim, cup, puzzle) }
 
@@ -62,8 +62,8 @@ pub fn leads_from(rays: [Ray], cup: Target, puzzle: Puzzle) -> List<Lead> {
     .sorted_by(lead => (-lead.brightness, lead.aim.spot))
 }
 
-spec fn would_light(aim: Aim, cup: Target, puzzle: Puzzle) -> Bool {
-  10 * caught_in_all(Flash(puzzle.stone, puzzle.targets, aim).beam(cup.color)) >= full_brightness
+spec fn would_light(aim: Aim, cup: Cup, puzzle: Puzzle) -> Bool {
+  10 * caught_in_all(Flash(puzzle.stone, puzzle.cups, aim).beam(cup.color)) >= full_brightness
 }
 
 // Only light that has been inside the stone leaves by a facet, so the glint suggests nothing.
@@ -78,7 +78,7 @@ spec fn may_precede(first: Lead, second: Lead) -> Bool {
     or (first.brightness == second.brightness and first.aim.spot <= second.aim.spot)
 }
 
-fn lead_from(ray: Ray, cup: Target, puzzle: Puzzle) -> Lead? {
+fn lead_from(ray: Ray, cup: Cup, puzzle: Puzzle) -> Lead? {
   light = ray.light
   if light.brightness < needed_brightness { return none }
   aim = try aim_back_along(light.course, try light.exit_facet, puzzle.stone)
@@ -87,7 +87,7 @@ fn lead_from(ray: Ray, cup: Target, puzzle: Puzzle) -> Lead? {
   if lights(aim, cup, puzzle) { Lead { aim, brightness: light.brightness } } else { none }
 }
 
-fn lights(aim: Aim, cup: Target, puzzle: Puzzle) -> Bool {
+fn lights(aim: Aim, cup: Cup, puzzle: Puzzle) -> Bool {
   claim result == would_light(aim, cup, puzzle)
 
   fired = puzzle.flash(aim)

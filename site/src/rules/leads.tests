@@ -8,7 +8,7 @@ import ./spectrum { Color }
 // The leads when "Look at" reads `percent`, as Entry and Angle.
 fn leads_at(number: Int, color: Color, percent: Int) -> List<(Int, Int)> {
   chosen = puzzles[number]
-  cup = chosen.targets.first_where(it => it.color == color) else panic("there's no such cup")
+  cup = chosen.cups.first_where(it => it.color == color) else panic("there's no such cup")
   rays = Look { cup, spot: percent / 2 }.beam(chosen.stone).rays
   leads_from(rays, cup, chosen).map(lead => (lead.aim.spot, lead.aim.tilt))
 }
@@ -31,7 +31,7 @@ test "a ray that leaves wider than the Angle slider goes is no lead" {
 }
 
 test "beside a corner, a lead stays on its ray's facet, though a spot on the next is nearer" {
-  (gem, cup) = (puzzles[3].stone, puzzles[3].targets[0])
+  (gem, cup) = (puzzles[3].stone, puzzles[3].cups[0])
   rays = Look { cup, spot: 24 }.beam(gem).rays.filter(it => it.light.exit_facet == 0)
   expect rays.any(
     it => Aim { spot: 0, tilt: 0 }.entering_near(gem, it.light.course.from).spot == 249
@@ -43,7 +43,7 @@ test "beside a corner, a lead stays on its ray's facet, though a spot on the nex
 test "the 1,600 spots that can be looked at have 1,950 leads" {
   var counts = List<Int>()
   for number, chosen in puzzles {
-    for cup in chosen.targets {
+    for cup in chosen.cups {
       for percent in 1..100 by 2 { counts.push(leads_at(number, cup.color, percent).size) }
     }
   }
@@ -53,8 +53,8 @@ test "the 1,600 spots that can be looked at have 1,950 leads" {
 
 // No real beam has a tie, or a ray with just a tenth, so these rays are made up.
 test "a tenth is bright enough, and a tie goes to the lower Entry" {
-  cup = Target { color: :red, facet: 2, center: Vector { y: 200.0 } }
-  slab = Puzzle { ..puzzles[0], stone: block(:glass), targets: [cup] }
+  cup = Cup { color: :red, facet: 2, center: Vector { y: 200.0 } }
+  slab = Puzzle { ..puzzles[0], stone: block(:glass), cups: [cup] }
   made_up = [(6.0, 100_000), (2.0, 99_999), (-2.0, 100_000), (10.0, 100_001)]
   rays = made_up.map(((x, brightness)) => {
     course = Course { from: Vector { x, y: -100.0 }, heading: Vector { y: -1.0 } }
@@ -70,7 +70,7 @@ test "a tenth is bright enough, and a tie goes to the lower Entry" {
 }
 
 // A model from the ticket's words. It tries the facet's every spot, and every half degree.
-fn modeled_aims(rays: [Ray], cup: Target, chosen: Puzzle) -> List<Aim> {
+fn modeled_aims(rays: [Ray], cup: Cup, chosen: Puzzle) -> List<Aim> {
   gem = chosen.stone
   var found = List<(Int, Int, Tilt)>()
   for ray in rays {
@@ -105,7 +105,7 @@ fn nearest(from: Int, to: Int, gap: fn(Int) -> F64) -> Int {
 
 test "from every cup and every spot, the leads are the model's" {
   chosen = puzzles[each(0..puzzles.size)]
-  for cup in chosen.targets {
+  for cup in chosen.cups {
     var spots_with_leads = 0
     for spot in 0..50 {
       rays = Look { cup, spot }.beam(chosen.stone).rays

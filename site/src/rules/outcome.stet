@@ -1,9 +1,9 @@
-// What a flash has done so far, and why it missed a target.
+// What a flash has done so far, and why it missed a cup.
+import ./cup { Cup, needed_brightness, cup_radius }
 import ./flash { Beam, Flash, held_by }
 import ./ray { Ray }
 import ./sinks { Sink, is_largest, largest_sink }
 import ./spectrum { full_brightness }
-import ./target { Target, needed_brightness, target_radius }
 
 // Where one color's light is at one moment.
 pub data Tally { moving: Int = 0, caught: Int = 0, escaped: Int = 0, lost: Int = 0 }
@@ -80,23 +80,23 @@ pub spec fn caught_in_all(beam: Beam) -> Int {
   beam.rays.sum(ray => if ray.fate is :caught { ray.light.brightness } else { 0 })
 }
 
-pub fn is_lit(flash: Flash, target: Target, time: Int) -> Bool {
-  // Only the target's own color counts, and it takes a tenth of that.
+pub fn is_lit(flash: Flash, cup: Cup, time: Int) -> Bool {
+  // Only the cup's own color counts, and it takes a tenth of that.
   claim every beam in flash.beams {
-    if beam.color == target.color {
+    if beam.color == cup.color {
       result == (10 * beam.rays.sum(ray => caught_by(ray, time)) >= full_brightness)
     }
   }
 
-  tally(flash.beam(target.color), time).caught >= needed_brightness
+  tally(flash.beam(cup.color), time).caught >= needed_brightness
 }
 
-pub fn lights_all(flash: Flash, targets: [Target], time: Int) -> Bool {
-  claim result == every target in targets {
-    is_enough(flash.beam(target.color).rays.sum(ray => caught_by(ray, time)))
+pub fn lights_all(flash: Flash, cups: [Cup], time: Int) -> Bool {
+  claim result == every cup in cups {
+    is_enough(flash.beam(cup.color).rays.sum(ray => caught_by(ray, time)))
   }
 
-  targets.all(target => is_lit(flash, target, time))
+  cups.all(cup => is_lit(flash, cup, time))
 }
 
 pub type Verdict =
@@ -109,71 +109,70 @@ pub type Verdict =
   | trapped
   | astray(sink: Sink, brightness: Int)
 
-// If a target stays dark, this is the nearest that its color came to lighting it.
-pub fn verdict(flash: Flash, target: Target) -> Verdict {
-  claim is_true_of(result, flash.beam(target.color), target)
+// If a cup stays dark, this is the nearest that its color came to lighting it.
+pub fn verdict(flash: Flash, cup: Cup) -> Verdict {
+  claim is_true_of(result, flash.beam(cup.color), cup)
 
   // Nobody is told that a lit cup is dark, or that a dark one is lit.
-  claim (result is :lit) == is_enough(caught_in_all(flash.beam(target.color)))
+  claim (result is :lit) == is_enough(caught_in_all(flash.beam(cup.color)))
 
   // Nobody is sent looking for another way out when enough light already takes the right one.
-  claim if is_enough(left_in_all(flash.beam(target.color), target.facet)) {
+  claim if is_enough(left_in_all(flash.beam(cup.color), cup.facet)) {
     result is not (:trapped | :astray(_, _))
   }
 
   // Nobody watches a bright ray go from the stone right over its cup, and is told that none came.
-  spec is_passed_over = any ray in flash.beam(target.color).rays {
+  spec is_passed_over = any ray in flash.beam(cup.color).rays {
     is_enough(ray.light.brightness)
       and ray.fate is :escaped
-      and target.distance_along(ray.light.course) is not none
+      and cup.distance_along(ray.light.course) is not none
   }
 
   claim if is_passed_over { result is not (:trapped | :astray(_, _)) }
 
-  if is_lit(flash, target, flash.end()) { return :lit }
+  if is_lit(flash, cup, flash.end()) { return :lit }
 
-  rays = flash.beam(target.color).rays
+  rays = flash.beam(cup.color).rays
   bright = rays.filter(ray => ray.light.brightness >= needed_brightness)
   leaving = bright.filter(ray => ray.light.exit_facet is not none)
-  misses = leaving.filter(ray => ray.light.exit_facet == target.facet)
-  if misses.map(ray => degrees_wide(ray, target)).min() is some(degrees) { return :wide(degrees) }
-  if leaving.any(ray => target.distance_along(ray.light.course) is not none) { return :wrong_facet }
+  misses = leaving.filter(ray => ray.light.exit_facet == cup.facet)
+  if misses.map(ray => degrees_wide(ray, cup)).min() is some(degrees) { return :wide(degrees) }
+  if leaving.any(ray => cup.distance_along(ray.light.course) is not none) { return :wrong_facet }
   if rays.any(ray => ray.fate is :caught) { return :faint }
 
-  left =
-    rays.sum(ray => if ray.light.exit_facet == target.facet { ray.light.brightness } else { 0 })
+  left = rays.sum(ray => if ray.light.exit_facet == cup.facet { ray.light.brightness } else { 0 })
   if left >= needed_brightness { return :scattered(left) }
-  if bright.any(ray => is_glint_over(ray, target)) { return :glanced }
-  if bright.any(ray => is_trapped_at(ray, target.facet)) { return :trapped }
-  sink = largest_sink(rays, target.facet)
+  if bright.any(ray => is_glint_over(ray, cup)) { return :glanced }
+  if bright.any(ray => is_trapped_at(ray, cup.facet)) { return :trapped }
+  sink = largest_sink(rays, cup.facet)
   :astray(sink, sink.share(rays))
 }
 
 // What each verdict says that the light did. Each also denies the nearer misses above it.
-spec fn is_true_of(said: Verdict, beam: Beam, target: Target) -> Bool {
-  (caught, left) = (caught_in_all(beam), left_in_all(beam, target.facet))
+spec fn is_true_of(said: Verdict, beam: Beam, cup: Cup) -> Bool {
+  (caught, left) = (caught_in_all(beam), left_in_all(beam, cup.facet))
   has_miss = any ray in beam.rays {
-    is_enough(ray.light.brightness) and has_left_by(ray, target.facet) and ray.fate is not :caught
+    is_enough(ray.light.brightness) and has_left_by(ray, cup.facet) and ray.fate is not :caught
   }
 
   has_stray = any ray in beam.rays {
     is_enough(ray.light.brightness)
       and ray.light.exit_facet is some(facet)
-      and facet != target.facet
-      and target.distance_along(ray.light.course) is not none
+      and facet != cup.facet
+      and cup.distance_along(ray.light.course) is not none
   }
 
   has_glint = any ray in beam.rays {
     is_enough(ray.light.brightness)
       and ray.light.exit_facet is none
       and ray.fate is :escaped
-      and target.distance_along(ray.light.course) is not none
+      and cup.distance_along(ray.light.course) is not none
   }
 
   has_trapped = any ray in beam.rays {
     is_enough(ray.light.brightness)
       and ray.fate is :met(meeting, _, some(facet))
-      and facet == target.facet
+      and facet == cup.facet
       and not meeting.can_escape()
   }
 
@@ -191,7 +190,7 @@ spec fn is_true_of(said: Verdict, beam: Beam, target: Target) -> Bool {
     :trapped => not is_enough(left) and has_trapped
     :astray(sink, brightness) => not is_enough(left)
       and not has_trapped
-      and is_largest(sink, beam.rays, target.facet)
+      and is_largest(sink, beam.rays, cup.facet)
       and brightness == sink.share(beam.rays)
   }
 }
@@ -204,15 +203,15 @@ spec fn left_in_all(beam: Beam, facet: Int) -> Int {
   beam.rays.sum(ray => if has_left_by(ray, facet) { ray.light.brightness } else { 0 })
 }
 
-// How far the ray would have to turn to touch the target's rim.
-fn degrees_wide(ray: Ray, target: Target) -> F64 {
-  (heading, toward) = (ray.light.course.heading, target.center - ray.light.course.from)
+// How far the ray would have to turn to touch the cup's rim.
+fn degrees_wide(ray: Ray, cup: Cup) -> F64 {
+  (heading, toward) = (ray.light.course.heading, cup.center - ray.light.course.from)
   to_center = heading.cross(toward).atan2(heading.dot(toward)).abs()
-  (to_center - (target_radius / toward.length()).asin()).to_degrees()
+  (to_center - (cup_radius / toward.length()).asin()).to_degrees()
 }
 
-fn is_glint_over(ray: Ray, target: Target) -> Bool {
-  Sink.glint.takes(ray) and target.distance_along(ray.light.course) is not none
+fn is_glint_over(ray: Ray, cup: Cup) -> Bool {
+  Sink.glint.takes(ray) and cup.distance_along(ray.light.course) is not none
 }
 
 fn is_trapped_at(ray: Ray, facet: Int) -> Bool {

@@ -6,18 +6,18 @@ import ./puzzles { puzzles }
 const head_on = Aim { spot: 25, tilt: 0 }
 
 fn verdict_for(aim: Aim, facet: Int, x: F64, y: F64) -> Verdict {
-  target = Target { color: :green, facet, center: Vector { x, y } }
-  verdict(Flash(block(:glass), [target], aim), target)
+  cup = Cup { color: :green, facet, center: Vector { x, y } }
+  verdict(Flash(block(:glass), [cup], aim), cup)
 }
 
 test "the tally follows the light" {
-  target = Target { color: :green, facet: 2, center: Vector { x: 2.0, y: 200.0 } }
-  flash = Flash(block(:diamond), [target], head_on)
+  cup = Cup { color: :green, facet: 2, center: Vector { x: 2.0, y: 200.0 } }
+  flash = Flash(block(:diamond), [cup], head_on)
   expect tally(flash.beam(:green), 0) == Tally { moving: 1_000_000 }
 
   // It crosses 260 of air, 200 of diamond, and then 83 of air.
   arrival = 259_994 + 484_000 + 83_000
-  expect not is_lit(flash, target, arrival - 1) and is_lit(flash, target, arrival)
+  expect not is_lit(flash, cup, arrival - 1) and is_lit(flash, cup, arrival)
   expect tally(flash.beam(:green), arrival)
     == Tally { moving: 142_678, caught: 684_922, escaped: 172_400 }
   expect tally(flash.beam(:green), flash.end()).moving == 0
@@ -43,7 +43,7 @@ test "a miss is as wide as the least turn that would bring a bright ray to the c
 ) {
   chosen = puzzles[number % puzzles.size]
   fired = chosen.flash(Aim { spot, tilt })
-  for cup in chosen.targets {
+  for cup in chosen.cups {
     :wide(degrees) = verdict(fired, cup) else continue
     expect degrees > 0.0
     expect would_reach(fired, cup, degrees + 1e-6)
@@ -53,7 +53,7 @@ test "a miss is as wide as the least turn that would bring a bright ray to the c
   }
 }
 
-fn would_reach(fired: Flash, cup: Target, degrees: F64) -> Bool {
+fn would_reach(fired: Flash, cup: Cup, degrees: F64) -> Bool {
   for stretch in fired.beam(cup.color).rays {
     light = stretch.light
     if light.exit_facet != cup.facet or light.brightness < 100_000 or stretch.fate is :lost(_) {

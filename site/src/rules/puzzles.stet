@@ -1,10 +1,10 @@
 // The nine stones, in the order that they're played. Facets are numbered from 0, starting with the
 // one between an outline's first two corners.
 import ./aim { Aim }
+import ./cup { Cup }
 import ./geometry { Polygon, Vector }
 import ./puzzle { Puzzle }
 import ./stone { Part, Stone }
-import ./target { Target }
 
 pub const puzzles: List<Puzzle> = [
   prism,
@@ -24,9 +24,9 @@ const prism = Puzzle {
   lesson: "Glass bends violet most and red least. The fan starts too wide for the cups. Lean the "
     + "flash further over to narrow it: drag the lamp down, or slide Angle left.",
   stone: Stone { material: :glass, outline: Polygon([(0, -175), (155, 105), (-155, 105)]) },
-  targets: [
-    Target { color: :red, facet: 0, center: Vector { x: 304.0, y: 23.0 } },
-    Target { color: :violet, facet: 0, center: Vector { x: 291.0, y: 92.0 } },
+  cups: [
+    Cup { color: :red, facet: 0, center: Vector { x: 304.0, y: 23.0 } },
+    Cup { color: :violet, facet: 0, center: Vector { x: 291.0, y: 92.0 } },
   ],
   first_aim: Aim { spot: 124, tilt: -96 },
   answer: Aim { spot: 110, tilt: -135 },
@@ -41,10 +41,10 @@ const shard = Puzzle {
     material: :quartz,
     outline: Polygon([(30, -200), (135, -75), (105, 150), (-150, 135), (-85, -110)]),
   },
-  targets: [
-    Target { color: :red, facet: 2, center: Vector { x: 102.0, y: 287.0 } },
-    Target { color: :green, facet: 2, center: Vector { x: 12.0, y: 305.0 } },
-    Target { color: :violet, facet: 2, center: Vector { x: -30.0, y: 304.0 } },
+  cups: [
+    Cup { color: :red, facet: 2, center: Vector { x: 102.0, y: 287.0 } },
+    Cup { color: :green, facet: 2, center: Vector { x: 12.0, y: 305.0 } },
+    Cup { color: :violet, facet: 2, center: Vector { x: -30.0, y: 304.0 } },
   ],
   first_aim: Aim { spot: 220, tilt: 20 },
   answer: Aim { spot: 231, tilt: -135 },
@@ -60,9 +60,9 @@ const kite = Puzzle {
     material: :sapphire,
     outline: Polygon([(0, -170), (145, -60), (0, 200), (-145, -60)]),
   },
-  targets: [
-    Target { color: :orange, facet: 2, center: Vector { x: -34.0, y: 303.0 } },
-    Target { color: :indigo, facet: 1, center: Vector { x: 304.0, y: -27.0 } },
+  cups: [
+    Cup { color: :orange, facet: 2, center: Vector { x: -34.0, y: 303.0 } },
+    Cup { color: :indigo, facet: 1, center: Vector { x: 304.0, y: -27.0 } },
   ],
   first_aim: Aim { spot: 175, tilt: -30 },
   answer: Aim { spot: 10, tilt: -35 },
@@ -77,10 +77,10 @@ const brilliant = Puzzle {
     material: :diamond,
     outline: Polygon([(-108, -112), (108, -112), (200, -46), (0, 132), (-200, -46)]),
   },
-  targets: [
-    Target { color: :red, facet: 1, center: Vector { x: 44.0, y: -302.0 } },
-    Target { color: :green, facet: 1, center: Vector { x: -1.0, y: -305.0 } },
-    Target { color: :violet, facet: 3, center: Vector { x: -301.0, y: 50.0 } },
+  cups: [
+    Cup { color: :red, facet: 1, center: Vector { x: 44.0, y: -302.0 } },
+    Cup { color: :green, facet: 1, center: Vector { x: -1.0, y: -305.0 } },
+    Cup { color: :violet, facet: 3, center: Vector { x: -301.0, y: 50.0 } },
   ],
   first_aim: Aim { spot: 38, tilt: -70 },
   answer: Aim { spot: 6, tilt: -1 },
@@ -105,10 +105,10 @@ const pear = Puzzle {
       Part { filling: :carbon, shape: Polygon([(-42, -84), (-26, -92), (-20, -74), (-36, -66)]) },
     ],
   },
-  targets: [
-    Target { color: :orange, facet: 3, center: Vector { x: 171.0, y: 253.0 } },
-    Target { color: :blue, facet: 3, center: Vector { x: 204.0, y: 227.0 } },
-    Target { color: :violet, facet: 0, center: Vector { x: 33.0, y: -303.0 } },
+  cups: [
+    Cup { color: :orange, facet: 3, center: Vector { x: 171.0, y: 253.0 } },
+    Cup { color: :blue, facet: 3, center: Vector { x: 204.0, y: 227.0 } },
+    Cup { color: :violet, facet: 0, center: Vector { x: 33.0, y: -303.0 } },
   ],
   first_aim: Aim { spot: 280, tilt: 20 },
   answer: Aim { spot: 42, tilt: 33 },
@@ -129,10 +129,10 @@ const feather = Puzzle {
       Part { filling: :clear(:air), shape: Polygon([(-62, 78), (-6, -8), (66, -74), (8, 6)]) },
     ],
   },
-  targets: [
-    Target { color: :red, facet: 6, center: Vector { x: -300.0, y: -56.0 } },
-    Target { color: :yellow, facet: 6, center: Vector { x: -303.0, y: 33.0 } },
-    Target { color: :indigo, facet: 4, center: Vector { x: 154.0, y: 263.0 } },
+  cups: [
+    Cup { color: :red, facet: 6, center: Vector { x: -300.0, y: -56.0 } },
+    Cup { color: :yellow, facet: 6, center: Vector { x: -303.0, y: 33.0 } },
+    Cup { color: :indigo, facet: 4, center: Vector { x: 154.0, y: 263.0 } },
   ],
   first_aim: Aim { spot: 20, tilt: 30 },
   answer: Aim { spot: 106, tilt: -10 },
@@ -155,11 +155,11 @@ const doublet = Puzzle {
       },
     ],
   },
-  targets: [
-    Target { color: :red, facet: 2, center: Vector { x: 300.0, y: -55.0 } },
-    Target { color: :yellow, facet: 1, center: Vector { x: 197.0, y: -232.0 } },
-    Target { color: :blue, facet: 1, center: Vector { x: 157.0, y: -262.0 } },
-    Target { color: :violet, facet: 1, center: Vector { x: 110.0, y: -284.0 } },
+  cups: [
+    Cup { color: :red, facet: 2, center: Vector { x: 300.0, y: -55.0 } },
+    Cup { color: :yellow, facet: 1, center: Vector { x: 197.0, y: -232.0 } },
+    Cup { color: :blue, facet: 1, center: Vector { x: 157.0, y: -262.0 } },
+    Cup { color: :violet, facet: 1, center: Vector { x: 110.0, y: -284.0 } },
   ],
   first_aim: Aim { spot: 15, tilt: -40 },
   answer: Aim { spot: 330, tilt: 132 },
@@ -177,12 +177,12 @@ const heart = Puzzle {
       Part { filling: :clear(:diamond), shape: Polygon([(0, -82), (66, 0), (0, 72), (-66, 0)]) },
     ],
   },
-  targets: [
-    Target { color: :red, facet: 1, center: Vector { x: 293.0, y: -85.0 } },
-    Target { color: :yellow, facet: 1, center: Vector { x: 279.0, y: -125.0 } },
-    Target { color: :green, facet: 1, center: Vector { x: 259.0, y: -162.0 } },
-    Target { color: :blue, facet: 5, center: Vector { x: -304.0, y: -33.0 } },
-    Target { color: :violet, facet: 5, center: Vector { x: -305.0, y: 9.0 } },
+  cups: [
+    Cup { color: :red, facet: 1, center: Vector { x: 293.0, y: -85.0 } },
+    Cup { color: :yellow, facet: 1, center: Vector { x: 279.0, y: -125.0 } },
+    Cup { color: :green, facet: 1, center: Vector { x: 259.0, y: -162.0 } },
+    Cup { color: :blue, facet: 5, center: Vector { x: -304.0, y: -33.0 } },
+    Cup { color: :violet, facet: 5, center: Vector { x: -305.0, y: 9.0 } },
   ],
   first_aim: Aim { spot: 170, tilt: 30 },
   answer: Aim { spot: 74, tilt: 89 },
@@ -205,14 +205,14 @@ const sovereign = Puzzle {
       Part { filling: :carbon, shape: Polygon([(-98, -40), (-80, -48), (-72, -30), (-90, -20)]) },
     ],
   },
-  targets: [
-    Target { color: :red, facet: 4, center: Vector { x: 266.0, y: 149.0 } },
-    Target { color: :orange, facet: 4, center: Vector { x: 285.0, y: 111.0 } },
-    Target { color: :yellow, facet: 4, center: Vector { x: 297.0, y: 71.0 } },
-    Target { color: :green, facet: 4, center: Vector { x: 305.0, y: 8.0 } },
-    Target { color: :blue, facet: 0, center: Vector { x: 37.0, y: -303.0 } },
-    Target { color: :indigo, facet: 5, center: Vector { x: -211.0, y: 220.0 } },
-    Target { color: :violet, facet: 5, center: Vector { x: -163.0, y: 258.0 } },
+  cups: [
+    Cup { color: :red, facet: 4, center: Vector { x: 266.0, y: 149.0 } },
+    Cup { color: :orange, facet: 4, center: Vector { x: 285.0, y: 111.0 } },
+    Cup { color: :yellow, facet: 4, center: Vector { x: 297.0, y: 71.0 } },
+    Cup { color: :green, facet: 4, center: Vector { x: 305.0, y: 8.0 } },
+    Cup { color: :blue, facet: 0, center: Vector { x: 37.0, y: -303.0 } },
+    Cup { color: :indigo, facet: 5, center: Vector { x: -211.0, y: 220.0 } },
+    Cup { color: :violet, facet: 5, center: Vector { x: -163.0, y: 258.0 } },
   ],
   first_aim: Aim { spot: 425, tilt: 0 },
   answer: Aim { spot: 356, tilt: 72 },

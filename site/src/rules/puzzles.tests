@@ -1,9 +1,9 @@
 import ./aim { Tilt, max_tilt, spot_count }
+import ./cup { cup_radius }
 import ./geometry { rail_radius }
 import ./outcome { is_lit, tally }
 import ./ray { Ray }
 import ./spectrum { Color }
-import ./target { target_radius }
 
 test "every stone can be solved, and none starts solved" {
   chosen = puzzles[each(0..puzzles.size)]
@@ -19,7 +19,7 @@ test "one dark cup leaves a stone unsolved, whichever it is" {
     (70, 89, Color.violet),
   )
   fired = heart.flash(Aim { spot, tilt })
-  expect heart.targets.all(cup => is_lit(fired, cup, fired.end()) == (cup.color != dark))
+  expect heart.cups.all(cup => is_lit(fired, cup, fired.end()) == (cup.color != dark))
   expect not heart.is_solved_by(Aim { spot, tilt })
 }
 
@@ -38,22 +38,22 @@ test "outlines are convex and clockwise, so light that has left can't come back"
   }
 }
 
-test "a stone's targets differ in color, and don't overlap" {
-  targets = puzzles[each(0..puzzles.size)].targets
-  for i, later in targets {
-    for earlier in targets[..i] {
+test "a stone's cups differ in color, and don't overlap" {
+  cups = puzzles[each(0..puzzles.size)].cups
+  for i, later in cups {
+    for earlier in cups[..i] {
       expect earlier.color != later.color
-      expect earlier.center.distance_to(later.center) > 2.0 * target_radius
+      expect earlier.center.distance_to(later.center) > 2.0 * cup_radius
     }
   }
 }
 
 test "each cup is on the bench, and in front of its facet" {
   chosen = puzzles[each(0..puzzles.size)]
-  for cup in chosen.targets {
+  for cup in chosen.cups {
     edge = chosen.stone.outline.edges[cup.facet]
-    expect edge.normal().dot(cup.center - edge.from) > target_radius
-    expect cup.center.length() + target_radius < rail_radius
+    expect edge.normal().dot(cup.center - edge.from) > cup_radius
+    expect cup.center.length() + cup_radius < rail_radius
   }
 }
 
@@ -108,7 +108,7 @@ test "bright light that's trapped for a long time still finds its way out" {
 
 test "light that gets out after more than 40 turns still lights its cup" {
   fired = brilliant.flash(Aim { spot: 13, tilt: 79 })
-  expect is_lit(fired, brilliant.targets[2], fired.end())
+  expect is_lit(fired, brilliant.cups[2], fired.end())
 }
 
 test "a flash that passes very close to a corner still solves its stone" {
@@ -142,7 +142,7 @@ test "at every aim, the flash ends, no bright ray just vanishes, and the same cu
       }
 
       end = fired.end()
-      for cup in chosen.targets {
+      for cup in chosen.cups {
         checksum = (checksum * 31 + (if is_lit(fired, cup, end) { 2 } else { 1 })) % 1_000_000_007
       }
     }

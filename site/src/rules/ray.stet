@@ -1,9 +1,9 @@
 // One straight stretch of one color's path, and what it splits into at its end.
+import ./cup { Cup }
 import ./geometry { Course, Vector }
 import ./optics { Material, Meeting, to_sine }
 import ./spectrum { Brightness, Color, full_brightness }
 import ./stone { Filling, Hit, Stone }
-import ./target { Target }
 
 // Light could go on splitting for ever, so inside a stone it's counted as lost once it's this
 // faint.
@@ -35,11 +35,11 @@ pub fn Ray.point_when(self, time: Int) -> Vector {
   @light.course.point_at(@length * F64(time - @light.start) / F64(@ticks))
 }
 
-spec fn reaches_own_target(light: Light, color: Color, targets: [Target]) -> Bool {
-  any target in targets {
-    target.color == color
-      and light.exit_facet == target.facet
-      and target.distance_along(light.course) is not none
+spec fn reaches_own_cup(light: Light, color: Color, cups: [Cup]) -> Bool {
+  any cup in cups {
+    cup.color == color
+      and light.exit_facet == cup.facet
+      and cup.distance_along(light.course) is not none
   }
 }
 
@@ -49,8 +49,8 @@ spec fn is_spent(light: Light) -> Bool {
 }
 
 // A ray is caught only if it leaves by its own cup's facet and meets that cup, and then always is.
-pub spec fn is_caught_fairly(ray: Ray, color: Color, targets: [Target]) -> Bool {
-  (ray.fate is :caught) == reaches_own_target(ray.light, color, targets)
+pub spec fn is_caught_fairly(ray: Ray, color: Color, cups: [Cup]) -> Bool {
+  (ray.fate is :caught) == reaches_own_cup(ray.light, color, cups)
 }
 
 // A ray is lost for just three reasons: it's too faint, or the first thing in its way is a corner
@@ -95,9 +95,9 @@ spec fn lies_beyond(hit: Hit, course: Course, stone: Stone) -> Filling {
 }
 
 // Follows light until something stops it or turns it.
-pub fn follow(light: Light, color: Color, stone: Stone, targets: [Target]) -> Ray {
+pub fn follow(light: Light, color: Color, stone: Stone, cups: [Cup]) -> Ray {
   claim identical(result.light, light)
-  claim is_caught_fairly(result, color, targets)
+  claim is_caught_fairly(result, color, cups)
   claim is_lost_fairly(result, stone)
   claim is_turned_fairly(result, color, stone)
 
@@ -106,18 +106,18 @@ pub fn follow(light: Light, color: Color, stone: Stone, targets: [Target]) -> Ra
     result.fate is :caught | :escaped
   }
 
-  (length, fate) = next_stop(light, color, stone, targets)
+  (length, fate) = next_stop(light, color, stone, cups)
   ticks = (length * F64(light.material.index(color))).round().to_int_clamped(low: 0)
   Ray { light, length, ticks, fate }
 }
 
-fn next_stop(light: Light, color: Color, stone: Stone, targets: [Target]) -> (F64, Fate) {
+fn next_stop(light: Light, color: Color, stone: Stone, cups: [Cup]) -> (F64, Fate) {
   if light.exit_facet is none and light.brightness < faintest { return (0.0, :lost(:faint)) }
 
   // Outlines are convex, so nothing is in the way of light that has left by a facet.
-  for target in targets {
-    if target.color != color or light.exit_facet != target.facet { continue }
-    if target.distance_along(light.course) is some(distance) { return (distance, :caught) }
+  for cup in cups {
+    if cup.color != color or light.exit_facet != cup.facet { continue }
+    if cup.distance_along(light.course) is some(distance) { return (distance, :caught) }
   }
 
   if stone.first_hit(light.course) is some(hit) {

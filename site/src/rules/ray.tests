@@ -42,7 +42,7 @@ test "a ray that only just misses any corner is turned like any other" {
         course = Course { from: point - heading * 5.0, heading }
         :clear(material) = filling_along(course, 0.0, chosen.stone) else continue
         light = Light { course, brightness: full_brightness, material }
-        check_ray(follow(light, :green, chosen.stone, chosen.targets), :green, chosen)
+        check_ray(follow(light, :green, chosen.stone, chosen.cups), :green, chosen)
       }
     }
   }
@@ -55,16 +55,14 @@ test "rays agree with the model on their way to every cup" {
 
 test "a beam from any cup to any spot agrees with the model, and no cup catches it" {
   chosen = puzzles[each(0..puzzles.size)]
-  for cup in chosen.targets {
+  for cup in chosen.cups {
     for spot in 0..50 {
       rays = Look { cup, spot }.beam(chosen.stone).rays
       edge = chosen.stone.outline.edges[cup.facet]
       point = edge.from + (edge.to - edge.from) * (F64(2 * spot + 1) / 100.0)
       expect rays[0].light.course.from == cup.center and rays[0].light.brightness == 1_000_000
       expect rays[0].end_point().distance_to(point) < 1e-6
-      for stretch in rays {
-        check_ray(stretch, cup.color, Puzzle { ..chosen, targets: [] })
-      }
+      for stretch in rays { check_ray(stretch, cup.color, Puzzle { ..chosen, cups: [] }) }
     }
   }
 }
@@ -84,7 +82,7 @@ fn check_ray(stretch: Ray, color: Color, chosen: Puzzle) {
   }
 
   ahead = crossings(light.course, chosen.stone)
-  first = ahead.first() else return check_in_the_open(stretch, color, chosen.targets)
+  first = ahead.first() else return check_in_the_open(stretch, color, chosen.cups)
   expect light.exit_facet is none and stretch.length.is_near(first.distance, 1e-6)
   expect filling_along(light.course, first.distance / 2.0, chosen.stone) == :clear(light.material)
 
@@ -103,7 +101,7 @@ fn check_ray(stretch: Ray, color: Color, chosen: Puzzle) {
   }
 }
 
-fn check_in_the_open(stretch: Ray, color: Color, cups: [Target]) {
+fn check_in_the_open(stretch: Ray, color: Color, cups: [Cup]) {
   expect stretch.light.material == :air
   end = stretch.end_point()
   catcher = cups.first_where(cup => {
