@@ -23,7 +23,7 @@ pub view Showcase() {
         "One flash, in by facet {winner.facet(game.puzzle.stone) + 1} at {angle_words(winner)}."
         if collection.first_unsolved(0) is none { " Your collection is complete." }
       </p>
-      if collection.unsaved.has(game.puzzle) { <UnsavedWarning stones={[game.puzzle]}/> }
+      if collection.unsaved.has(game.puzzle) { <UnsavedWarning puzzles={[game.puzzle]}/> }
       <div class="row">
         <button class="ghost" on.click={game.show_picture(false)}>"Close"</button>
         <button on.click={download()}><Icon name={icons.download}/>"Save"</button>

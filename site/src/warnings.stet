@@ -18,27 +18,27 @@ pub view Warnings() {
       "Your saved pictures couldn't be read, so some may be missing. Reloading tries again."
     </Warning>
   }
-  for stone in collection.may_come_back {
+  for puzzle in collection.may_come_back {
     <Warning>
-      "This browser couldn't save the change, so {stone.name}'s picture may come back."
+      "This browser couldn't save the change, so {puzzle.name}'s picture may come back."
     </Warning>
   }
   if not collection.unsaved.is_empty() {
-    <UnsavedWarning id="unsaved" stones={collection.unsaved}/>
+    <UnsavedWarning id="unsaved" puzzles={collection.unsaved}/>
   }
 }
 
-pub view UnsavedWarning(stones: [Puzzle], ...p) {
+pub view UnsavedWarning(puzzles: [Puzzle], ...p) {
   <Warning ...>
-    "{pictures_of(stones)} couldn't be saved, and may be lost when this tab closes."
+    "{pictures_of(puzzles)} couldn't be saved, and may be lost when this tab closes."
   </Warning>
 }
 
 view Warning(children: view(), ...p) {<p class="alert warning" role="alert" ...>children()</p>}
 
-fn pictures_of(stones: [Puzzle]) -> Text {
-  last = stones.last() else panic("there's no stone to name")
-  others = stones[..stones.size - 1].map(it => it.name)
+fn pictures_of(puzzles: [Puzzle]) -> Text {
+  last = puzzles.last() else panic("there's no stone to name")
+  others = puzzles[..puzzles.size - 1].map(it => it.name)
   if others.is_empty() { return "{last.name}'s picture" }
   "The pictures of {others.join(", ")} and {last.name}"
 }

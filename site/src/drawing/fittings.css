@@ -57,13 +57,13 @@
 
 .lit .bowl { fill-opacity: 1; stroke: #fff; filter: drop-shadow(0 0 10px currentColor); }
 .lit text { fill: #060710; }
-.glint { fill: #fff; opacity: 0.8; rotate: 20deg; }
+.sparkle { fill: #fff; opacity: 0.8; rotate: 20deg; }
 .ripple { fill: none; stroke: currentColor; opacity: 0; }
 
 @media (prefers-reduced-motion: no-preference) {
-  .glint { animation: glint 0.7s ease-out; }
+  .sparkle { animation: sparkle 0.7s ease-out; }
   .ripple { animation: ripple 0.9s ease-out; }
 }
 
-@keyframes glint { from { rotate: -70deg; scale: 0.2; } }
+@keyframes sparkle { from { rotate: -70deg; scale: 0.2; } }
 @keyframes ripple { from { opacity: 1; } to { scale: 3.5; } }

@@ -73,7 +73,7 @@ pub view CupOnBench(stone: Stone, cup: Cup, is_lit: Bool) {
     />
     if is_lit {
       <circle class="ripple" r={cup_radius}/>
-      <path class="glint" d="M 0 -46 L 3 -3 L 46 0 L 3 3 L 0 46 L -3 3 L -46 0 L -3 -3 Z"/>
+      <path class="sparkle" d="M 0 -46 L 3 -3 L 46 0 L 3 3 L 0 46 L -3 3 L -46 0 L -3 -3 Z"/>
     }
     <circle class="bowl" r={cup_radius - 1.0}/>
     <text y="5.5">{cup.color.label.first_bytes(1)}</text>

@@ -1,6 +1,7 @@
 // A long exposure of one flash. Nothing in it depends on a style sheet, so it can be saved as it
 // is.
 import ../rules/aim { Aim }
+import ../rules/cup { cup_radius }
 import ../rules/geometry { rail_radius }
 import ../rules/puzzle { Puzzle }
 import ./fan { Fan }
@@ -31,7 +32,7 @@ pub view Picture(number: Int, puzzle: Puzzle, aim: Aim) {
       <circle
         cx={cup.center.x}
         cy={cup.center.y}
-        r="17"
+        r={cup_radius}
         fill={night}
         stroke={cup.color.paint}
         stroke-width="1.5"
