@@ -1,7 +1,7 @@
 import json
 import random
 import test_tabs { BrowserTab, css, open_blank_tab, open_tab, wait }
-import ./helpers { aim_at, flash_and_skip, forget_it, lit_cups, readings, solve }
+import ./helpers { aim_at, flash_and_skip, flash_at, forget_it, lit_cups, readings, solve }
 import ./rules/aim { Tilt }
 import ./rules/puzzles { puzzles }
 
@@ -9,8 +9,7 @@ with test_tabs
 
 test "a solved stone leaves a picture of the player's own flash, which outlasts a reload" {
   tab = open_tab("/")
-  aim_at(tab, 112, -134)
-  flash_and_skip(tab)
+  flash_at(tab, 112, -134)
   rays = tab.count(css("#bench .fan polyline"))
   tab.reload()
   expect tab.is_visible("1 of 9 stones solved") and tab.texts(css("h2")) == ["The Shard"]
@@ -26,27 +25,24 @@ test "lighting only some of the cups solves nothing" {
 
 test "one dark cup earns no picture, and doesn't spoil one that was earned" {
   set_time_limit(120s)
-  (stone, miss, winner, headline, caption) = each(
+  (name, miss, winner, headline, caption) = each(
     ("The Shard", (223, -136), (231, -135), "2 of 3 cups lit", "facet 5 at -67.5°"),
     ("The Shard", (223, -161), (231, -135), "2 of 3 cups lit", "facet 5 at -67.5°"),
     ("The Sovereign", (365, 73), (356, 72), "6 of 7 cups lit", "facet 8 at 36.0°"),
   )
   tab = open_tab("/")
-  tab.click(stone)
+  tab.click(name)
 
   // If the page tried to save anything, it would now warn that it couldn't.
   tab.set_storage_full(true)
-  aim_at(tab, miss.0, miss.1)
-  flash_and_skip(tab)
+  flash_at(tab, miss.0, miss.1)
   expect tab.is_visible(headline) and tab.is_visible("0 of 9 stones solved")
   expect tab.count(css(".picture")) == 0 and not is_warning(tab)
 
   tab.set_storage_full(false)
-  aim_at(tab, winner.0, winner.1)
-  flash_and_skip(tab)
+  flash_at(tab, winner.0, winner.1)
   tab.click("Close")
-  aim_at(tab, miss.0, miss.1)
-  flash_and_skip(tab)
+  flash_at(tab, miss.0, miss.1)
   expect tab.is_visible(headline) and tab.is_visible("1 of 9 stones solved")
   tab.click("See its picture")
   expect tab.texts(css("dialog p")) == ["One flash, in by {caption}."]
@@ -89,11 +85,9 @@ test "two tabs that solve stones at the same time keep both" {
 
 test "watching an old flash again doesn't replace a newer picture from another tab" {
   (first, second) = (open_tab("/"), open_tab("/"))
-  aim_at(first, 110, -135)
-  flash_and_skip(first)
+  flash_at(first, 110, -135)
   first.click("Close")
-  aim_at(second, 110, -134)
-  flash_and_skip(second)
+  flash_at(second, 110, -134)
   first.type("Time", "5")
   first.type("Time", "500")
   second.click("See its picture")
@@ -105,8 +99,7 @@ type Look = wind_back | wind_on | skip | follow
 test "a flash is kept once, however it's looked at afterward, and firing it again keeps it again" {
   set_time_limit(120s)
   tab = open_tab("/")
-  aim_at(tab, 110, -135)
-  flash_and_skip(tab)
+  flash_at(tab, 110, -135)
   tab.click("Close")
   other = open_tab("/")
   solve(other, "The Prism", 110, -134)
@@ -153,8 +146,8 @@ test "a collection that a player has already saved keeps all nine pictures" {
 const with_damaged_kite = `{"aims":{"prism":{"spot":110,"tilt":-135},`
   + `"shard":{"spot":231,"tilt":-135},"kite":{"spot":10,"tilt":999}}}`
 
-fn caption_of(tab: BrowserTab, stone: Str) -> Text {
-  tab.click(stone)
+fn caption_of(tab: BrowserTab, name: Str) -> Text {
+  tab.click(name)
   tab.click("See its picture")
   caption = tab.texts(css("dialog p"))[0]
   tab.click("Close")
@@ -217,14 +210,14 @@ test "however one aim in an old collection is damaged, every other has its pictu
   is_set_aside: Bool,
 ) {
   set_time_limit(120s)
-  (stones, spoiled) = (puzzles[..4], number % 4)
-  var entries = stones.map(it => `"` + it.id + `":` + json.encode(it.answer))
+  (kept, spoiled) = (puzzles[..4], number % 4)
+  var entries = kept.map(it => `"` + it.id + `":` + json.encode(it.answer))
   entries[spoiled] = damage.done_to(entries[spoiled])
   tab = open_blank_tab()
   key = if is_set_aside { "one-flash.unread" } else { "one-flash" }
   tab.store(:local, key, `{"aims":{` + entries.join(",") + `}}`)
   tab.visit("/")
-  for i in 0..stones.size {
+  for i in 0..kept.size {
     if i != spoiled { expect tab.count(css("#picture-{i + 1}")) == 1 }
   }
 }

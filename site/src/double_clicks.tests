@@ -1,15 +1,7 @@
 import test_tabs { BoundingBox, BrowserTab, css, open_tab, wait }
-import ./helpers { aim_at, aim_of, flash_and_skip, open_phone }
+import ./helpers { aim_of, flash_stone, open_phone_if }
 
 with test_tabs
-
-fn open_at_picture(is_touch: Bool, stone: Str, spot: Int, tilt: Int) -> BrowserTab {
-  tab = if is_touch { open_phone() } else { open_tab("/") }
-  tab.click(stone)
-  aim_at(tab, spot, tilt)
-  flash_and_skip(tab)
-  tab
-}
 
 // Presses whatever is now at the middle of `place`, or `right` pixels from it.
 fn press_at(tab: BrowserTab, is_touch: Bool, place: BoundingBox, right: F64 = 0.0) {
@@ -30,7 +22,8 @@ fn press_at(tab: BrowserTab, is_touch: Bool, place: BoundingBox, right: F64 = 0.
 
 test "a double click or tap on Forget it leaves the stone as new, and the bench then works" {
   is_touch = each(false, true)
-  tab = open_at_picture(is_touch, "The Sovereign", 356, 72)
+  tab = open_phone_if(is_touch)
+  flash_stone(tab, "The Sovereign", 356, 72)
   tab.click("Forget")
   place = tab.bounding_box("Forget it")
   if is_touch {
@@ -47,7 +40,8 @@ test "a double click or tap on Forget it leaves the stone as new, and the bench 
 }
 
 test "a double click on Next stone leaves that stone's first aim, and keys work at once" {
-  tab = open_at_picture(false, "The Kite", 10, -35)
+  tab = open_tab("/")
+  flash_stone(tab, "The Kite", 10, -35)
   tab.double_click("Next stone")
   expect tab.texts(css("h2")) == ["The Brilliant"] and aim_of(tab) == (38, -70)
   tab.press("d")
@@ -66,7 +60,8 @@ const closings: List<List<Text>> = [
 test "whichever button closes a dialog, and whatever is under it, a second press does nothing" {
   set_time_limit(120s)
   (is_touch, buttons) = (each(false, true), closings[each(0..5)])
-  tab = open_at_picture(is_touch, "The Kite", 10, -35)
+  tab = open_phone_if(is_touch)
+  flash_stone(tab, "The Kite", 10, -35)
   for (width, height) in [(320, 568), (667, 360), (844, 390), (390, 844), (1024, 900)] {
     tab.resize(width, height)
     for button in buttons[..buttons.size - 1] {
@@ -85,16 +80,15 @@ test "whichever button closes a dialog, and whatever is under it, a second press
 
     wait(1s)
     if tab.count(css("dialog")) > 0 { continue }
-    tab.click("The Kite")
-    aim_at(tab, 10, -35)
-    flash_and_skip(tab)
+    flash_stone(tab, "The Kite", 10, -35)
     if tab.count(css("dialog")) == 0 { tab.click("See its picture") }
   }
 }
 
 test "a press elsewhere works at once, as does any press after a key has closed the picture" {
   (is_touch, is_key) = (each(false, true), each(false, true))
-  tab = open_at_picture(is_touch, "The Sovereign", 356, 72)
+  tab = open_phone_if(is_touch)
+  flash_stone(tab, "The Sovereign", 356, 72)
   tab.click("Forget")
   place = tab.bounding_box("Forget it")
   if is_key { tab.press_in("Forget it", "enter") } else { press_at(tab, is_touch, place) }
@@ -103,7 +97,8 @@ test "a press elsewhere works at once, as does any press after a key has closed 
 }
 
 test "a button that closes nothing can be pressed twice" {
-  tab = open_at_picture(false, "The Kite", 10, -35)
+  tab = open_tab("/")
+  flash_stone(tab, "The Kite", 10, -35)
   tab.double_click("Save")
   expect tab.downloads().size == 2
 }

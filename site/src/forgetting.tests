@@ -1,5 +1,7 @@
 import test_tabs { BrowserTab, css, open_tab, wait }
-import ./helpers { aim_at, aim_of, flash_and_skip, forget_it, look_from, open_phone, solve }
+import ./helpers {
+  aim_at, aim_of, flash_and_skip, flash_at, flash_stone, forget_it, look_from, open_phone, solve,
+}
 import ./rules/puzzles { puzzles }
 
 with test_tabs
@@ -13,14 +15,6 @@ fn open_with_prism_solved() -> BrowserTab {
   tab
 }
 
-fn open_at_kites_picture() -> BrowserTab {
-  tab = open_with_prism_solved()
-  tab.click("The Kite")
-  aim_at(tab, 10, -35)
-  flash_and_skip(tab)
-  tab
-}
-
 fn expect_only_the_prism(tab: BrowserTab) {
   expect tab.is_visible("1 of 9 stones solved") and tab.count(css("dialog")) == 0
   expect tab.count(css(".picture")) == 1 and tab.count(css("#picture-1")) == 1
@@ -28,7 +22,8 @@ fn expect_only_the_prism(tab: BrowserTab) {
 }
 
 test "Forget asks first, and Keep it or Escape changes nothing" {
-  tab = open_at_kites_picture()
+  tab = open_with_prism_solved()
+  flash_stone(tab, "The Kite", 10, -35)
   for is_escape in [false, true] {
     tab.click("Forget")
     expect tab.is_visible("Forget The Kite's picture?") and tab.is_focused("Keep it")
@@ -45,7 +40,8 @@ test "Forget asks first, and Keep it or Escape changes nothing" {
 }
 
 test "a forgotten stone is unsolved, and on the bench as it was when new" {
-  tab = open_at_kites_picture()
+  tab = open_with_prism_solved()
+  flash_stone(tab, "The Kite", 10, -35)
   tab.click("Close")
   tab.click("Follow orange")
   forget_it(tab)
@@ -60,7 +56,8 @@ test "a forgotten stone is unsolved, and on the bench as it was when new" {
 }
 
 test "solving a forgotten stone earns a picture, which opens as a first one does" {
-  tab = open_at_kites_picture()
+  tab = open_with_prism_solved()
+  flash_stone(tab, "The Kite", 10, -35)
   tab.set_frame_rate(4)
   forget_it(tab)
   aim_at(tab, 42, -19)
@@ -80,8 +77,7 @@ test "forgetting clears that stone's hints, tries and cups, and no other's" {
   tab = open_with_prism_solved()
   look_from(tab, "The Shard", "green", 35)
   tab.click("Hint")
-  aim_at(tab, 112, -16)
-  flash_and_skip(tab)
+  flash_at(tab, 112, -16)
   look_from(tab, "The Kite", "indigo", 31)
   for _ in 0..2 { tab.click("Hint") }
   look_from(tab, "The Kite", "orange", 15)
@@ -105,7 +101,8 @@ test "forgetting clears that stone's hints, tries and cups, and no other's" {
 }
 
 test "a winning flash that's under way behind the picture doesn't bring it back" {
-  tab = open_at_kites_picture()
+  tab = open_with_prism_solved()
+  flash_stone(tab, "The Kite", 10, -35)
   tab.set_frame_rate(4)
   tab.click("Close")
   tab.click("Flash")
@@ -134,7 +131,8 @@ test "a collection with a stone forgotten isn't complete, and leads back to that
 }
 
 test "a picture can be forgotten by keyboard, and Enter pressed again does no harm" {
-  tab = open_at_kites_picture()
+  tab = open_with_prism_solved()
+  flash_stone(tab, "The Kite", 10, -35)
   for key in ["tab", "enter", "enter"] { tab.press(key) }
   expect tab.is_focused("Forget") and tab.count(css("#picture-3")) == 1
   for key in ["enter", "tab", "enter", "enter"] { tab.press(key) }
@@ -157,8 +155,7 @@ fn expect_whole(tab: BrowserTab, parts: Str, count: Int) {
 test "on a phone, the four buttons, the question and its two are whole, and can be tapped" {
   tab = open_phone()
   tab.tap("The Peppered Pear")
-  aim_at(tab, 42, 33)
-  flash_and_skip(tab)
+  flash_at(tab, 42, 33)
   expect tab.texts(css("dialog button")) == ["Close", "Save", "Next stone", "Forget"]
   expect_whole(tab, "#picture-0, dialog h2, dialog p, dialog button", 7)
   first_tap = tab.bounding_box("Forget")
@@ -174,7 +171,8 @@ test "on a phone, the four buttons, the question and its two are whole, and can 
 }
 
 test "a picture that another tab forgets closes, with its question, and its next opens as a first" {
-  tab = open_at_kites_picture()
+  tab = open_with_prism_solved()
+  flash_stone(tab, "The Kite", 10, -35)
   if each(false, true) { tab.click("Forget") }
   other = open_tab("/")
   other.click("The Kite")

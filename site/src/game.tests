@@ -1,5 +1,5 @@
 import test_tabs { css, open_tab, wait }
-import ./helpers { aim_at, flash_and_skip, lit_cups }
+import ./helpers { aim_at, flash_and_skip, flash_at, lit_cups }
 
 with test_tabs
 
@@ -48,8 +48,7 @@ test "aiming again stops a flash where it is" {
 
 test "time can be wound back, and stays where it's put" {
   tab = open_tab("/")
-  aim_at(tab, 110, -135)
-  flash_and_skip(tab)
+  flash_at(tab, 110, -135)
   expect lit_cups(tab) == ["R", "V"]
   tab.click("Close")
   tab.type("Time", "5")

@@ -1,4 +1,4 @@
-import test_tabs { BrowserTab, css, open_blank_tab, wait }
+import test_tabs { BrowserTab, css, open_blank_tab, open_tab, wait }
 
 pub fn aim_at(tab: BrowserTab, spot: Int, tilt: Int) {
   tab.type("Entry", "{spot}")
@@ -12,10 +12,20 @@ pub fn flash_and_skip(tab: BrowserTab) {
   tab.click("Skip to the end")
 }
 
-pub fn solve(tab: BrowserTab, stone: Str, spot: Int, tilt: Int) {
-  tab.click(stone)
+pub fn flash_at(tab: BrowserTab, spot: Int, tilt: Int) {
   aim_at(tab, spot, tilt)
   flash_and_skip(tab)
+}
+
+// If this is the stone's first win, it leaves the picture open.
+pub fn flash_stone(tab: BrowserTab, name: Str, spot: Int, tilt: Int) {
+  tab.click(name)
+  flash_at(tab, spot, tilt)
+}
+
+// This closes the picture, if it opens.
+pub fn solve(tab: BrowserTab, name: Str, spot: Int, tilt: Int) {
+  flash_stone(tab, name, spot, tilt)
   if tab.count(css("dialog")) == 0 { return }
   tab.click("Close")
 
@@ -42,8 +52,8 @@ fn setting(tab: BrowserTab, slider: Str) -> Int {
 // Moves "Look at" until it reads `percent`.
 pub fn look_at(tab: BrowserTab, percent: Int) { tab.type("Look at", "{percent / 2}") }
 
-pub fn look_from(tab: BrowserTab, stone: Str, color: Str, percent: Int) {
-  tab.click(stone)
+pub fn look_from(tab: BrowserTab, name: Str, color: Str, percent: Int) {
+  tab.click(name)
   tab.click("Look back from {color}")
   look_at(tab, percent)
 }
@@ -61,4 +71,8 @@ pub fn open_phone() -> BrowserTab {
   tab.resize(390, 844)
   tab.visit("/")
   tab
+}
+
+pub fn open_phone_if(is_touch: Bool) -> BrowserTab {
+  if is_touch { open_phone() } else { open_tab("/") }
 }

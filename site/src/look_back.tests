@@ -1,7 +1,8 @@
 import random
-import test_tabs { BrowserTab, css, open_tab, wait }
+import test_tabs { BrowserTab, css, wait }
 import ./helpers {
-  aim_of, expect_readable_numbers, flash_and_skip, listed_leads, look_at, open_phone, readings,
+  aim_of, expect_readable_numbers, flash_and_skip, listed_leads, look_at, open_phone, open_phone_if,
+  readings,
 }
 import ./rules/puzzles { puzzles }
 
@@ -88,8 +89,8 @@ test "on short and narrow screens too, pressing a cup brings them into sight" {
   )
   tab = open_phone()
   tab.resize(width, height)
-  for (stone, color, letter) in [("The Sovereign", "green", "G"), ("The Kite", "orange", "O")] {
-    tab.tap(stone)
+  for (name, color, letter) in [("The Sovereign", "green", "G"), ("The Kite", "orange", "O")] {
+    tab.tap(name)
     for cup in [css(".cup", text: letter), "Look back from {color}"] {
       tab.press("escape")
       tab.tap(cup)
@@ -112,7 +113,7 @@ fn draw_screen(edit dice: random.Rng) -> (Int, Int) {
 test "on any screen that README.md allows, they're in sight at their largest, and can be read" {
   set_time_limit(120s)
   (is_touch, seed) = (each(false, true), each(0..3))
-  tab = if is_touch { open_phone() } else { open_tab("/") }
+  tab = open_phone_if(is_touch)
 
   // No cup has more than three leads. These get scores, and the longest list of cups gets its news.
   tab.click("The Sovereign")

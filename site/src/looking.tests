@@ -1,5 +1,7 @@
 import test_tabs { BrowserTab, css, open_tab, wait }
-import ./helpers { aim_at, aim_of, flash_and_skip, listed_leads, lit_cups, look_at, look_from }
+import ./helpers {
+  aim_at, aim_of, flash_and_skip, flash_at, listed_leads, lit_cups, look_at, look_from,
+}
 
 with test_tabs
 
@@ -135,8 +137,7 @@ test "a winning lead lights no cup and changes no picture, even if its flash was
   tab = open_tab("/")
   tab.set_frame_rate(4)
   look_from(tab, "The Kite", "orange", 15)
-  aim_at(tab, 10, -35)
-  flash_and_skip(tab)
+  flash_at(tab, 10, -35)
   tab.click("Close")
   picture = tab.attribute(css("#picture-3 .beam.red > polyline:first-of-type"), "points")
   is_fired = each(false, true)

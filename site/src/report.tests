@@ -1,6 +1,6 @@
 // The figures for The Prism were worked out from the textbook's formulas.
-import test_tabs { css, open_tab, role }
-import ./helpers { aim_at, flash_and_skip }
+import test_tabs { css, open_tab }
+import ./helpers { aim_at, flash_and_skip, flash_at, flash_stone }
 import ./rules/aim { Aim, spot_count }
 import ./rules/ray { Ray }
 import ./rules/puzzles { puzzles }
@@ -23,11 +23,9 @@ test "the report says what each cup got, and by how much a color missed" {
 }
 
 // Flashes a stone, and reads what the list says of one cup.
-fn news_after(stone: Str, spot: Int, tilt: Int, cup: Str) -> Text {
+fn news_after(name: Str, spot: Int, tilt: Int, cup: Str) -> Text {
   tab = open_tab("/")
-  tab.click(stone)
-  aim_at(tab, spot, tilt)
-  flash_and_skip(tab)
+  flash_stone(tab, name, spot, tilt)
   row = tab.texts(css(".verdict b")).find_where(it => it == cup) else panic("there's no such cup")
   tab.texts(css(".verdict span"))[row]
 }
@@ -71,7 +69,7 @@ test "the other ways to miss each have their own words" {
 }
 
 test "a color that never came near its cup is followed to where most of it went" {
-  (stone, spot, tilt, cup, news) = each(
+  (name, spot, tilt, cup, news) = each(
     ("The Peppered Pear", 280, 20, "Orange", "82% left by facet 3, not 4"),
     ("The Peppered Pear", 280, 20, "Blue", "88% swallowed by carbon"),
     ("The Peppered Pear", 280, 20, "Violet", "87% swallowed by carbon"),
@@ -80,7 +78,7 @@ test "a color that never came near its cup is followed to where most of it went"
     ("The Sovereign", 425, 0, "Blue", "72% left by facet 5, not 1"),
     ("The Sovereign", 425, 0, "Red", "right facet, but 36.6° wide"),
   )
-  expect news_after(stone, spot, tilt, cup) == news
+  expect news_after(name, spot, tilt, cup) == news
 }
 
 // A model of the list's last reason. It goes by where each ray ends, and not by why the tracer says
@@ -125,8 +123,7 @@ test "all round each stone, a cup with no nearer miss is told its color's larges
   for spot in 0..spot_count(chosen.stone) by 13 {
     tilt = spot * 37 % 341 - 170
     fired = chosen.flash(Aim { spot, tilt })
-    aim_at(tab, spot, tilt)
-    flash_and_skip(tab)
+    flash_at(tab, spot, tilt)
     for i, news in tab.texts(css(".verdict span")) {
       if nearer.any(words => news.contains(words)) { continue }
       cup = chosen.cups[i]
@@ -170,8 +167,7 @@ test "a color's account starts with all of it moving, and shows what carbon swal
   tab.click("The Peppered Pear")
 
   // Head-on, zircon reflects (0.95 / 2.95)² of green. The rest goes straight up to the carbon.
-  aim_at(tab, 175, 0)
-  flash_and_skip(tab)
+  flash_at(tab, 175, 0)
   tab.click("Follow green")
   expect tab.texts(css(".account"))
     == ["Green: 0% moving, 0% caught, 10.4% gone off the bench, 89.6% lost in the stone."]
@@ -185,8 +181,7 @@ test "a color's account starts with all of it moving, and shows what carbon swal
 
 fn prism_account(spot: Int, tilt: Int, color: Str) -> Text {
   tab = open_tab("/")
-  aim_at(tab, spot, tilt)
-  flash_and_skip(tab)
+  flash_at(tab, spot, tilt)
   tab.click("Follow {color}")
   tab.texts(css(".account"))[0]
 }
@@ -205,9 +200,7 @@ test "an account's figures add up to 100%" {
 
 test "the angles along a crowded path don't cover each other" {
   tab = open_tab("/")
-  tab.click("The Sovereign")
-  aim_at(tab, 356, 66)
-  flash_and_skip(tab)
+  flash_stone(tab, "The Sovereign", 356, 66)
   tab.click("Follow indigo")
   boxes = tab.bounding_boxes(css(".angle"))
   expect boxes.size > 4

@@ -1,5 +1,5 @@
 import test_tabs { css, open_tab, wait }
-import ./helpers { aim_at, aim_of, flash_and_skip, readings }
+import ./helpers { aim_of, flash_at, flash_stone, readings }
 import ./rules/puzzles { puzzles }
 
 with test_tabs
@@ -21,8 +21,7 @@ test "the whole game can be played through" {
   tab = open_tab("/")
   for i, puzzle in puzzles {
     if i > 0 { tab.click("Next stone") }
-    aim_at(tab, puzzle.answer.spot, puzzle.answer.tilt)
-    flash_and_skip(tab)
+    flash_at(tab, puzzle.answer.spot, puzzle.answer.tilt)
     expect tab.is_visible("{puzzle.name}, solved")
     expect tab.has_text(css("dialog"), "Your collection is complete.") == (i == 8)
   }
@@ -33,13 +32,11 @@ test "the whole game can be played through" {
 
 test "a picture opens by itself only once, survives a miss, and follows the latest success" {
   tab = open_tab("/")
-  aim_at(tab, 110, -135)
-  flash_and_skip(tab)
+  flash_at(tab, 110, -135)
   expect tab.texts(css("dialog p")) == ["One flash, in by facet 3 at -67.5°."]
   tab.press("escape")
   for tilt in [-134, 0] {
-    aim_at(tab, 110, tilt)
-    flash_and_skip(tab)
+    flash_at(tab, 110, tilt)
     expect tab.count(css("dialog")) == 0
   }
 
@@ -49,8 +46,7 @@ test "a picture opens by itself only once, survives a miss, and follows the late
 
 test "a picture is saved as an SVG file with all seven colors" {
   tab = open_tab("/")
-  aim_at(tab, 110, -135)
-  flash_and_skip(tab)
+  flash_at(tab, 110, -135)
   tab.click("Save")
   [file] = tab.downloads() else panic("there should be one file")
   expect file.name == "one-flash-prism.svg"
@@ -61,17 +57,14 @@ test "a picture is saved as an SVG file with all seven colors" {
 test "a stone is still solved when the browser has no room to save it" {
   tab = open_tab("/")
   tab.set_storage_full(true)
-  aim_at(tab, 110, -135)
-  flash_and_skip(tab)
+  flash_at(tab, 110, -135)
   expect tab.is_visible("The Prism, solved")
 }
 
 test "the next stone is the first unsolved one after this, going round from the last" {
   (number, next) = each((2, "The Brilliant"), (8, "The Prism"))
   tab = open_tab("/")
-  tab.click(puzzles[number].name)
-  aim_at(tab, puzzles[number].answer.spot, puzzles[number].answer.tilt)
-  flash_and_skip(tab)
+  flash_stone(tab, puzzles[number].name, puzzles[number].answer.spot, puzzles[number].answer.tilt)
   tab.click("Next stone")
   expect tab.texts(css("h2")) == [next] and tab.count(css("dialog")) == 0
 }
@@ -81,8 +74,7 @@ test "the whole picture and its buttons are in sight when it opens, on any scree
   (width, height) = each((800, 360), (568, 320), (320, 568), (375, 500), (1152, 500), (1920, 1080))
   tab = open_tab("/")
   tab.resize(width, height)
-  aim_at(tab, 110, -135)
-  flash_and_skip(tab)
+  flash_at(tab, 110, -135)
   for box in tab.bounding_boxes(css("#picture-0, dialog button")) {
     expect box.x >= 0.0 and box.x + box.width <= F64(width)
     expect box.y >= 0.0 and box.y + box.height <= F64(height)

@@ -1,5 +1,5 @@
 import test_tabs { css, open_tab, wait }
-import ./helpers { aim_at, aim_of, flash_and_skip, lit_cups, look_from }
+import ./helpers { aim_at, aim_of, flash_and_skip, flash_at, lit_cups, look_from }
 
 shared type FakeSpeaker { is_awake: Bool = false, heard: List<F64> = [] }
 
@@ -27,8 +27,7 @@ test "The Prism rings two notes, and red's is the lower" {
   tab = open_tab("/")
   flash_and_skip(tab)
   expect lit_cups(tab) == ["R"] and Speaker.heard == [523.25]
-  aim_at(tab, 110, -135)
-  flash_and_skip(tab)
+  flash_at(tab, 110, -135)
   expect Speaker.heard[1..] == [523.25, 1174.66]
 }
 
@@ -51,8 +50,7 @@ test "each cup rings once as it lights, from red lowest to violet highest" {
 test "with Sound off, a flash doesn't even wake the speaker" {
   tab = open_tab("/")
   tab.click("Sound on")
-  aim_at(tab, 110, -135)
-  flash_and_skip(tab)
+  flash_at(tab, 110, -135)
   expect lit_cups(tab) == ["R", "V"] and not Speaker.is_awake and Speaker.heard.is_empty()
 }
 

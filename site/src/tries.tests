@@ -1,15 +1,12 @@
 import test_tabs { BrowserTab, css, open_tab, wait }
-import ./helpers { aim_at, aim_of, flash_and_skip, lit_cups, look_at, look_from }
+import ./helpers {
+  aim_at, aim_of, flash_and_skip, flash_at, flash_stone, lit_cups, look_at, look_from,
+}
 
 with test_tabs
 
 fn best_try(tab: BrowserTab) -> Text? {
   tab.texts(css("button")).first_where(it => it.starts_with("Best try"))
-}
-
-fn try_by_hand(tab: BrowserTab, spot: Int, tilt: Int) {
-  aim_at(tab, spot, tilt)
-  flash_and_skip(tab)
 }
 
 test "a lead says how many cups it lit once its aim has been tried, and not before" {
@@ -22,10 +19,9 @@ test "a lead says how many cups it lit once its aim has been tried, and not befo
   expect tab.texts(css(".lead")) == ["facet 1, 89% along, at -8.5° lit 1 of 2"]
 
   // This one wins. It isn't tried by its Entry alone, its Angle alone, or at another stone.
-  try_by_hand(tab, 42, -60)
-  try_by_hand(tab, 60, -19)
-  tab.click("The Shard")
-  try_by_hand(tab, 42, -19)
+  flash_at(tab, 42, -60)
+  flash_at(tab, 60, -19)
+  flash_stone(tab, "The Shard", 42, -19)
   look_from(tab, "The Kite", "orange", 15)
   expect tab.texts(css(".lead")) == ["facet 1, 85% along, at -9.5°"]
 }
@@ -74,7 +70,7 @@ test "a flash is a try however it gets to its end, unless it's the opening flash
 
 test "a try that lit no cup isn't offered" {
   tab = open_tab("/")
-  try_by_hand(tab, 124, -40)
+  flash_at(tab, 124, -40)
   expect best_try(tab) is none
 }
 
@@ -82,7 +78,7 @@ test "a tie goes to the latest try, and a flash that's put aside isn't one" {
   tab = open_tab("/")
   tab.click("The Kite")
   for (spot, tilt) in [(44, -17), (47, -15)] {
-    try_by_hand(tab, spot, tilt)
+    flash_at(tab, spot, tilt)
     expect lit_cups(tab) == ["O"]
   }
 
@@ -96,7 +92,7 @@ test "a tie goes to the latest try, and a flash that's put aside isn't one" {
   expect aim_of(tab) == (47, -15)
 
   // Trying an aim again makes it the latest.
-  try_by_hand(tab, 44, -17)
+  flash_at(tab, 44, -17)
   aim_at(tab, 0, 0)
   tab.click("Best try: lit 1 of 2")
   expect aim_of(tab) == (44, -17)

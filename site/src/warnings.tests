@@ -1,5 +1,5 @@
 import test_tabs { BrowserTab, css, open_blank_tab, open_tab, wait }
-import ./helpers { aim_at, flash_and_skip, forget_it, solve }
+import ./helpers { flash_stone, forget_it, solve }
 
 with test_tabs
 
@@ -14,17 +14,10 @@ fn open_with_full_storage() -> BrowserTab {
   tab
 }
 
-// Leaves the stone's picture open, if it's the first.
-fn win(tab: BrowserTab, stone: Str, spot: Int, tilt: Int) {
-  tab.click(stone)
-  aim_at(tab, spot, tilt)
-  flash_and_skip(tab)
-}
-
 test "every picture that couldn't be saved is named, until a later win saves them all" {
   tab = open_with_full_storage()
   solve(tab, "The Kite", 10, -35)
-  win(tab, "The Prism", 110, -135)
+  flash_stone(tab, "The Prism", 110, -135)
   expect on_the_picture(tab)
     == ["The Prism's picture couldn't be saved, and may be lost when this tab closes."]
   tab.click("Close")
@@ -36,7 +29,7 @@ test "every picture that couldn't be saved is named, until a later win saves the
   tab.set_storage_full(false)
   always(
     () => not tab.has_text(css("body"), "The Shard's picture"),
-    () => { win(tab, "The Shard", 231, -135) },
+    () => { flash_stone(tab, "The Shard", 231, -135) },
   )
   expect not tab.has_text(css("body"), "couldn't")
   expect open_tab("/").is_visible("3 of 9 stones solved")
@@ -47,7 +40,7 @@ test "the warning leaves the picture and its buttons in sight, and goes when it'
   (width, height) = each((844, 390), (667, 360), (320, 568), (1280, 800))
   tab = open_with_full_storage()
   tab.resize(width, height)
-  win(tab, "The Kite", 10, -35)
+  flash_stone(tab, "The Kite", 10, -35)
   expect on_the_picture(tab) == [kite_unsaved] and on_the_page(tab) == [kite_unsaved]
   expect tab.texts(css("dialog button")) == ["Close", "Save", "Next stone", "Forget"]
   frame = tab.bounding_box(css("dialog"))
@@ -71,7 +64,7 @@ test "the warning comes into sight when a later picture, which doesn't open, can
   tab.resize(width, height)
   solve(tab, "The Kite", 10, -35)
   tab.set_storage_full(true)
-  win(tab, "The Kite", 42, -19)
+  flash_stone(tab, "The Kite", 42, -19)
   expect on_the_page(tab) == [kite_unsaved]
   box = tab.bounding_box(css("#introduction [role='alert']"))
   expect box.y >= 0.0 and box.y + box.height <= F64(height)

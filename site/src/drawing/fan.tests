@@ -1,5 +1,5 @@
 import test_tabs { BrowserTab, css, open_tab }
-import ../helpers { aim_at, flash_and_skip }
+import ../helpers { flash_stone }
 import ../rules/aim { Aim }
 import ../rules/puzzles { puzzles }
 
@@ -37,9 +37,7 @@ test "the bench and the picture show every ray, however faint or often turned" {
   expect rays.any(it => it.light.turns == 40) and rays.any(it => it.light.brightness < 5_200)
 
   tab = open_tab("/")
-  tab.click("The Sovereign")
-  aim_at(tab, long_aim.spot, long_aim.tilt)
-  flash_and_skip(tab)
+  flash_stone(tab, "The Sovereign", long_aim.spot, long_aim.tilt)
   for place in ["#bench", "#picture-0", "#picture-9"] {
     expect_whole_fan(tab, place, fired, fired.end())
   }
@@ -72,9 +70,7 @@ test "each stone's picture has its whole fan, its flaws and its cups" {
 test "the saved file has every ray, none is invisible, and a fainter one is never drawn brighter" {
   set_time_limit(120s)
   tab = open_tab("/")
-  tab.click("The Sovereign")
-  aim_at(tab, long_aim.spot, long_aim.tilt)
-  flash_and_skip(tab)
+  flash_stone(tab, "The Sovereign", long_aim.spot, long_aim.tilt)
   tab.click("Save")
   drawing = tab.downloads()[0].text()
   lines = drawing.split_text("<polyline").list()[1..]
