@@ -1,7 +1,9 @@
 import json
 import random
 import test_tabs { BrowserTab, css, open_blank_tab, open_tab, wait }
-import ./helpers { aim_at, flash_and_skip, flash_at, forget_it, lit_cups, readings, solve }
+import ./helpers {
+  aim_at, flash_and_skip, flash_at, forget_it, lit_cups, readings, solve, warnings,
+}
 import ./rules/aim { Tilt }
 import ./rules/puzzles { puzzles }
 
@@ -37,7 +39,7 @@ test "one dark cup earns no picture, and doesn't spoil one that was earned" {
   tab.set_storage_full(true)
   flash_at(tab, miss.0, miss.1)
   expect tab.is_visible(headline) and tab.is_visible("0 of 9 stones solved")
-  expect tab.count(css(".picture")) == 0 and not is_warning(tab)
+  expect tab.count(css(".picture")) == 0 and warnings(tab, within: "body").is_empty()
 
   tab.set_storage_full(false)
   flash_at(tab, winner.0, winner.1)
@@ -230,10 +232,9 @@ test "a picture that couldn't be saved stays, with its warning, when another tab
   solve(open_tab("/"), "The Kite", 10, -35)
   expect first.is_visible("2 of 9 stones solved")
   expect first.count(css("#picture-1, #picture-3")) == 2
-  expect is_warning(first)
+  expect warnings(first)
+    == ["The Prism's picture couldn't be saved, and may be lost when this tab closes."]
 }
-
-fn is_warning(tab: BrowserTab) -> Bool { tab.has_text(css("body"), "couldn't be saved") }
 
 test "a win that's saved late doesn't overwrite a newer one from another tab" {
   (first, second) = (open_tab("/"), open_tab("/"))
@@ -310,8 +311,6 @@ test "wins that can't be saved don't cost the picture that was" {
   tab.reload()
   expect_picture(tab, 0, -135)
 }
-
-fn warnings(tab: BrowserTab) -> List<Text> { tab.texts(css("#introduction .warning")) }
 
 test "forgetting a picture leaves no earlier win or old aim to show in its place" {
   tab = open_tab("/")
@@ -427,7 +426,7 @@ fn modeled_tilt(changes: [Change], tab: Int, number: Int) -> Int? {
 
 // A tab names just those stones whose pictures it shows and hasn't saved.
 fn expect_warnings(tab: BrowserTab, changes: [Change], at: Int) {
-  alerts = tab.texts(css("[role='alert']"))
+  alerts = warnings(tab, within: "body")
   if changes.all(it => it.unsaved_in != at) { expect alerts.is_empty() }
   for number in 0..2 {
     last = last_change(changes, at, number)

@@ -1,6 +1,7 @@
 import test_tabs { BrowserTab, css, open_tab, wait }
 import ./helpers {
-  aim_at, aim_of, flash_and_skip, flash_at, flash_stone, forget_it, look_from, open_phone, solve,
+  aim_at, aim_of, are_columns_empty, expect_in_sight, flash_and_skip, flash_at, flash_stone,
+  forget_it, look_from, open_phone, screen_of, solve,
 }
 import ./rules/puzzles { puzzles }
 
@@ -48,7 +49,7 @@ test "a forgotten stone is unsolved, and on the bench as it was when new" {
   wait(5s)
   expect tab.texts(css("h2")) == ["The Kite"] and aim_of(tab) == (175, -30)
   expect tab.is_visible("0 of 2 cups lit") and not tab.is_visible("See its picture")
-  expect tab.count(css(".tube i[style='height: 0%;']")) == 7 * 4
+  expect are_columns_empty(tab)
   expect tab.count(css("#bench .fan, [aria-pressed='true']")) == 0 and tab.is_disabled("Time")
   expect_only_the_prism(tab)
   tab.reload()
@@ -142,32 +143,27 @@ test "a picture can be forgotten by keyboard, and Enter pressed again does no ha
   expect aim_of(tab) == (176, -30)
 }
 
-fn expect_whole(tab: BrowserTab, parts: Str, count: Int) {
-  boxes = tab.bounding_boxes(css(parts))
-  expect boxes.size == count and not tab.overflows_horizontally(css("dialog, {parts}"))
-  for i, box in boxes {
-    expect box.x >= 0.0 and box.x + box.width <= 390.0
-    expect box.y >= 0.0 and box.y + box.height <= 844.0
-    expect not boxes[..i].any(other => other.overlaps(box))
-  }
-}
-
 test "on a phone, the four buttons, the question and its two are whole, and can be tapped" {
-  tab = open_phone()
+  (tab, screen) = (open_phone(), screen_of(390, 844))
   tab.tap("The Peppered Pear")
   flash_at(tab, 42, 33)
   expect tab.texts(css("dialog button")) == ["Close", "Save", "Next stone", "Forget"]
-  expect_whole(tab, "#picture-0, dialog h2, dialog p, dialog button", 7)
+  picture = "#picture-0, dialog h2, dialog p, dialog button"
+  expect_in_sight(tab, picture, screen)
+  expect tab.count(css(picture)) == 7 and not tab.overflows_horizontally(css("dialog, {picture}"))
   first_tap = tab.bounding_box("Forget")
   tab.tap("Forget")
   expect tab.is_visible("Forget The Peppered Pear's picture?")
-  expect_whole(tab, ".confirm h2, .confirm button", 3)
+  question = ".confirm h2, .confirm button"
+  expect_in_sight(tab, question, screen)
+  expect tab.count(css(question)) == 3 and not tab.overflows_horizontally(css("dialog, {question}"))
 
   // A double tap can't answer the question.
   expect not tab.bounding_box("Forget it").overlaps(first_tap)
   tab.tap("Forget it")
   expect tab.is_visible("0 of 9 stones solved")
-  expect_whole(tab, "#bench", 1)
+  expect_in_sight(tab, "#bench", screen)
+  expect not tab.overflows_horizontally(css("#bench"))
 }
 
 test "a picture that another tab forgets closes, with its question, and its next opens as a first" {

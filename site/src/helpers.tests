@@ -1,4 +1,4 @@
-import test_tabs { BrowserTab, css, open_blank_tab, open_tab, wait }
+import test_tabs { BoundingBox, BrowserTab, css, open_blank_tab, open_tab, wait }
 
 pub fn aim_at(tab: BrowserTab, spot: Int, tilt: Int) {
   tab.type("Entry", "{spot}")
@@ -59,6 +59,32 @@ pub fn look_from(tab: BrowserTab, name: Str, color: Str, percent: Int) {
 }
 
 pub fn listed_leads(tab: BrowserTab) -> List<Text> { tab.texts(css(".lead span")) }
+
+// Each of the seven columns has four parts.
+pub fn are_columns_empty(tab: BrowserTab) -> Bool {
+  tab.count(css(".tube i[style='height: 0%;']")) == 7 * 4
+}
+
+// The warnings under the lesson, unless `within` says where else to look. Stet's own notices are
+// only within "body".
+pub fn warnings(tab: BrowserTab, within: Str = "#introduction") -> List<Text> {
+  tab.texts(css("{within} [role='alert']"))
+}
+
+pub fn screen_of(width: Int, height: Int) -> BoundingBox {
+  BoundingBox { x: 0.0, y: 0.0, width: F64(width), height: F64(height) }
+}
+
+// Each of the parts is wholly inside the frame, and none covers another.
+pub fn expect_in_sight(tab: BrowserTab, parts: Str, frame: BoundingBox) {
+  boxes = tab.bounding_boxes(css(parts))
+  expect not boxes.is_empty() and boxes.size == tab.count(css(parts))
+  for i, box in boxes {
+    expect box.x >= frame.x and box.x + box.width <= frame.x + frame.width
+    expect box.y >= frame.y and box.y + box.height <= frame.y + frame.height
+    expect not boxes[..i].any(other => other.overlaps(box))
+  }
+}
 
 // Each is at least 15 pixels tall, which Chromium can give as 14.99999.
 pub fn expect_readable_numbers(tab: BrowserTab) {

@@ -1,24 +1,17 @@
 import random
 import test_tabs { BrowserTab, css, wait }
 import ./helpers {
-  aim_of, expect_readable_numbers, flash_and_skip, listed_leads, look_at, open_phone, open_phone_if,
-  readings,
+  aim_of, expect_in_sight, expect_readable_numbers, flash_and_skip, listed_leads, look_at,
+  open_phone, open_phone_if, readings, screen_of,
 }
 import ./rules/puzzles { puzzles }
 
 with test_tabs
 
-const together = "#bench, #look-back .dial, .leads > *, #flash"
-
-fn expect_in_sight(tab: BrowserTab, width: F64, height: F64) {
-  boxes = tab.bounding_boxes(css(together))
-  expect boxes.size >= 4
-  for i, box in boxes {
-    expect box.x >= 0.0 and box.x + box.width <= width
-    expect box.y >= 0.0 and box.y + box.height <= height
-    expect not boxes[..i].any(other => other.overlaps(box))
-  }
-
+fn expect_together(tab: BrowserTab, width: Int, height: Int) {
+  parts = "#bench, #look-back .dial, .leads > *, #flash"
+  expect tab.count(css(parts)) >= 4
+  expect_in_sight(tab, parts, screen_of(width, height))
   expect not tab.overflows_horizontally(css("html, #look-back, #look-back p, .lead, .verdict"))
 }
 
@@ -29,7 +22,7 @@ test "on a phone, the bench, Look at, three leads and Flash are in sight togethe
   tab.tap("The Doublet")
   tab.tap(css(".cup", text: "R"))
   expect listed_leads(tab).size == 3
-  expect_in_sight(tab, 390.0, 844.0)
+  expect_together(tab, 390, 844)
   for i, aim in [(284, 68), (298, 68), (309, -54)] {
     tab.tap(css(".lead:nth-child({i + 1})"))
     expect aim_of(tab) == aim
@@ -39,7 +32,7 @@ test "on a phone, the bench, Look at, three leads and Flash are in sight togethe
 
   // They still fit once each has its score, and each stays on one line.
   expect tab.count(css(".lead small")) == 3
-  expect_in_sight(tab, 390.0, 844.0)
+  expect_together(tab, 390, 844)
   expect tab.bounding_boxes(css(".lead span")).all(box => box.height < 25.0)
 }
 
@@ -51,7 +44,7 @@ test "choosing a cup from the list brings them into sight, for every stone" {
   for chosen in puzzles {
     tab.tap(chosen.name)
     tab.tap("Look back from {chosen.cups[chosen.cups.size - 1].color.name}")
-    expect_in_sight(tab, F64(width), F64(height))
+    expect_together(tab, width, height)
   }
 }
 
@@ -94,7 +87,7 @@ test "on short and narrow screens too, pressing a cup brings them into sight" {
     for cup in [css(".cup", text: letter), "Look back from {color}"] {
       tab.press("escape")
       tab.tap(cup)
-      expect_in_sight(tab, F64(width), F64(height))
+      expect_together(tab, width, height)
     }
   }
 
@@ -131,7 +124,7 @@ test "on any screen that README.md allows, they're in sight at their largest, an
     tab.resize(width, height)
     tab.click(if dice.below(2) == 0 { "Look back from yellow" } else { css(".cup", text: "Y") })
     expect tab.count(css(".lead small")) == 3
-    expect_in_sight(tab, F64(width), F64(height))
+    expect_together(tab, width, height)
     expect_readable_numbers(tab)
   }
 }

@@ -1,5 +1,5 @@
 import test_tabs { css, open_tab, wait }
-import ./helpers { aim_of, flash_at, flash_stone, readings }
+import ./helpers { aim_of, expect_in_sight, flash_at, flash_stone, readings, screen_of }
 import ./rules/puzzles { puzzles }
 
 with test_tabs
@@ -75,10 +75,6 @@ test "the whole picture and its buttons are in sight when it opens, on any scree
   tab = open_tab("/")
   tab.resize(width, height)
   flash_at(tab, 110, -135)
-  for box in tab.bounding_boxes(css("#picture-0, dialog button")) {
-    expect box.x >= 0.0 and box.x + box.width <= F64(width)
-    expect box.y >= 0.0 and box.y + box.height <= F64(height)
-  }
-
+  expect_in_sight(tab, "#picture-0, dialog button", screen_of(width, height))
   expect tab.bounding_box(css("#picture-0")).height > 0.4 * F64(min(width, height))
 }

@@ -1,5 +1,7 @@
-import test_tabs { css, open_tab, wait }
-import ./helpers { aim_at, aim_of, flash_and_skip, flash_at, lit_cups, look_from }
+import test_tabs { open_tab, wait }
+import ./helpers {
+  aim_at, aim_of, are_columns_empty, flash_and_skip, flash_at, lit_cups, look_from,
+}
 
 shared type FakeSpeaker { is_awake: Bool = false, heard: List<F64> = [] }
 
@@ -105,7 +107,7 @@ test "a winning lead fills no column, rings no cup and solves nothing, until Fla
   look_from(tab, "The Brilliant", "violet", 51)
   tab.click("facet 1, 21% along, at 1.0°")
   wait(30s)
-  expect aim_of(tab) == (10, 2) and tab.count(css(".tube i[style='height: 0%;']")) == 7 * 4
+  expect aim_of(tab) == (10, 2) and are_columns_empty(tab)
   expect Speaker.is_awake and Speaker.heard.is_empty() and lit_cups(tab).is_empty()
   expect tab.is_visible("0 of 9 stones solved")
 

@@ -1,12 +1,9 @@
 import test_tabs { BrowserTab, css, open_blank_tab, open_tab, wait }
-import ./helpers { flash_stone, forget_it, solve }
+import ./helpers { expect_in_sight, flash_stone, forget_it, screen_of, solve, warnings }
 
 with test_tabs
 
 const kite_unsaved = "The Kite's picture couldn't be saved, and may be lost when this tab closes."
-
-fn on_the_page(tab: BrowserTab) -> List<Text> { tab.texts(css("#introduction [role='alert']")) }
-fn on_the_picture(tab: BrowserTab) -> List<Text> { tab.texts(css("dialog [role='alert']")) }
 
 fn open_with_full_storage() -> BrowserTab {
   tab = open_tab("/")
@@ -18,11 +15,11 @@ test "every picture that couldn't be saved is named, until a later win saves the
   tab = open_with_full_storage()
   solve(tab, "The Kite", 10, -35)
   flash_stone(tab, "The Prism", 110, -135)
-  expect on_the_picture(tab)
+  expect warnings(tab, within: "dialog")
     == ["The Prism's picture couldn't be saved, and may be lost when this tab closes."]
   tab.click("Close")
   tab.click("The Shard")
-  expect on_the_page(tab) == [
+  expect warnings(tab) == [
     "The pictures of The Prism and The Kite couldn't be saved, and may be lost when this tab closes.",
   ]
 
@@ -41,18 +38,15 @@ test "the warning leaves the picture and its buttons in sight, and goes when it'
   tab = open_with_full_storage()
   tab.resize(width, height)
   flash_stone(tab, "The Kite", 10, -35)
-  expect on_the_picture(tab) == [kite_unsaved] and on_the_page(tab) == [kite_unsaved]
+  expect warnings(tab, within: "dialog") == [kite_unsaved] and warnings(tab) == [kite_unsaved]
   expect tab.texts(css("dialog button")) == ["Close", "Save", "Next stone", "Forget"]
-  frame = tab.bounding_box(css("dialog"))
-  expect frame.y >= 0.0 and frame.y + frame.height <= F64(height)
-  boxes = tab.bounding_boxes(css("#picture-0, dialog [role='alert'], dialog button"))
-  for i, box in boxes {
-    expect box.y >= frame.y and box.y + box.height <= frame.y + frame.height
-    expect box.height > 30.0 and not boxes[..i].any(other => other.overlaps(box))
-  }
+  expect_in_sight(tab, "dialog", screen_of(width, height))
+  parts = "#picture-0, dialog [role='alert'], dialog button"
+  expect_in_sight(tab, parts, tab.bounding_box(css("dialog")))
+  expect tab.bounding_boxes(css(parts)).all(box => box.height > 30.0)
 
   forget_it(tab)
-  expect on_the_page(tab)
+  expect warnings(tab)
     == ["This browser couldn't save the change, so The Kite's picture may come back."]
   expect not tab.has_text(css("body"), "couldn't be saved")
 }
@@ -65,9 +59,8 @@ test "the warning comes into sight when a later picture, which doesn't open, can
   solve(tab, "The Kite", 10, -35)
   tab.set_storage_full(true)
   flash_stone(tab, "The Kite", 42, -19)
-  expect on_the_page(tab) == [kite_unsaved]
-  box = tab.bounding_box(css("#introduction [role='alert']"))
-  expect box.y >= 0.0 and box.y + box.height <= F64(height)
+  expect warnings(tab) == [kite_unsaved]
+  expect_in_sight(tab, "#introduction .warning", screen_of(width, height))
 }
 
 test "full storage can still be read, and a hidden tab that hears of a win has no warning" {
@@ -78,7 +71,7 @@ test "full storage can still be read, and a hidden tab that hears of a win has n
   tab.hide()
   solve(open_tab("/"), "The Kite", 10, -35)
   wait(5s)
-  expect tab.is_visible("1 of 9 stones solved") and on_the_page(tab).is_empty()
+  expect tab.is_visible("1 of 9 stones solved") and warnings(tab).is_empty()
 }
 
 test "unsaved pictures are named in the tray's order, below a forgetting that wasn't saved" {
@@ -87,12 +80,13 @@ test "unsaved pictures are named in the tray's order, below a forgetting that wa
   solve(tab, "The Prism", 110, -135)
   solve(tab, "The Shard", 231, -135)
   ending = "couldn't be saved, and may be lost when this tab closes."
-  expect on_the_page(tab) == ["The pictures of The Prism, The Shard and The Kite {ending}"]
+  expect warnings(tab) == ["The pictures of The Prism, The Shard and The Kite {ending}"]
   forget_it(tab)
-  expect on_the_page(tab) == [
-    "This browser couldn't save the change, so The Shard's picture may come back.",
-    "The pictures of The Prism and The Kite {ending}",
-  ]
+  expect tab.count(css(".warning")) == 2
+    and warnings(tab) == [
+      "This browser couldn't save the change, so The Shard's picture may come back.",
+      "The pictures of The Prism and The Kite {ending}",
+    ]
 }
 
 test "the browser asks before a tab is closed only while a picture is unsaved" {
@@ -119,5 +113,5 @@ test "a Sound switch that can't be saved gets Stet's notice, and no warning abou
   expect tab.is_visible("Sound off") and tab.is_visible("Dismiss")
   expect tab.is_visible("Your changes couldn't be saved on this device.")
   wait(4s)
-  expect on_the_page(tab).is_empty()
+  expect warnings(tab).is_empty()
 }

@@ -18,8 +18,8 @@ test "on a phone, The Sovereign's numbers are large, and no line of its list is 
   tab.resize(390, 800)
   tab.click("The Sovereign")
   flash_and_skip(tab)
-  boxes = tab.bounding_boxes(css(".facet-number"))
-  expect boxes.size == 9 and boxes.all(box => box.height >= 15.0)
+  expect tab.count(css(".facet-number")) == 9
+  expect_readable_numbers(tab)
   expect tab.is_visible("72% left by facet 5, not 1")
   expect not tab.overflows_horizontally(css("html, .verdict, .verdict span"))
 }
