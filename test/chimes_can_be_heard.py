@@ -1,10 +1,9 @@
 #!/usr/bin/env python3
 """Records what the built site sends to the speaker, and finds which notes are in it."""
 import sys
-import tempfile
 
 sys.dont_write_bytecode = True
-from support.chromium import Browser, Tab, serve_site
+from support.chromium import Tab, new_browser, serve_site
 
 RED, VIOLET = 523.25, 1174.66
 SCALE = [RED, 587.33, 659.25, 783.99, 880.0, 1046.5, VIOLET]
@@ -31,8 +30,7 @@ CASES = [
 
 site = serve_site()
 for steps, expected in CASES:
-    with tempfile.TemporaryDirectory(ignore_cleanup_errors=True) as profile:
-        with Browser(profile) as browser:
-            levels = Tab(browser, site, RECORDER).run(f"{steps} return loudness({SCALE})")
+    with new_browser() as browser:
+        levels = Tab(browser, site, RECORDER).run(f"{steps} return loudness({SCALE})")
     heard = [note for note, level in zip(SCALE, levels) if level > 0.005]
     assert heard == expected and (expected or max(levels) == 0), (steps, levels)

@@ -1,20 +1,17 @@
 #!/usr/bin/env python3
 """Tabs forget pictures at the same instant, and the browser is killed. Just those stay forgotten,
 even if the browser later refuses its records, or never answers."""
-import json
 import sys
-import tempfile
 import time
 
 sys.dont_write_bytecode = True
-from support.chromium import HAS_SAVED, NEVER_ANSWERS, REFUSES, Browser, Tab, serve_site
+from support.chromium import (HAS_SAVED, NEVER_ANSWERS, REFUSES, Browser, Tab, new_profile,
+                              old_collection, serve_site)
 
-AIMS = {"prism": (110, -135), "shard": (231, -135), "kite": (10, -35), "brilliant": (6, -1)}
 FORGOTTEN = ["The Prism", "The Shard", "The Kite"]
 
 # Every tab is given the old collection, since a kill can lose what a test has put there.
-OLD = json.dumps({"aims": {stone: {"spot": spot, "tilt": tilt} for stone, (spot, tilt) in AIMS.items()}})
-OLD_COLLECTION = f"localStorage['one-flash'] = '{OLD}';"
+OLD_COLLECTION = old_collection(prism=(110, -135), shard=(231, -135), kite=(10, -35), brilliant=(6, -1))
 
 
 def expect_one_left(tab):
@@ -23,7 +20,7 @@ def expect_one_left(tab):
 
 
 site = serve_site()
-with tempfile.TemporaryDirectory(ignore_cleanup_errors=True) as profile:
+with new_profile() as profile:
     with Browser(profile) as browser:
         tabs = [Tab(browser, site, OLD_COLLECTION) for _ in FORGOTTEN]
         tabs[0].run("await aim('The Prism', 110, -134); await flash()")

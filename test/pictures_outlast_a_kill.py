@@ -1,11 +1,10 @@
 #!/usr/bin/env python3
 """Some tabs win at the same instant, and then the browser is killed. No picture may be lost."""
 import sys
-import tempfile
 import time
 
 sys.dont_write_bytecode = True
-from support.chromium import HAS_SAVED, Browser, Tab, serve_site
+from support.chromium import HAS_SAVED, Browser, Tab, new_profile, serve_site
 
 WINS = [("The Prism", 110, -135), ("The Shard", 231, -135), ("The Kite", 10, -35),
         ("The Brilliant", 6, -1)]
@@ -31,5 +30,5 @@ def win_and_kill(address, profile, wins):
 
 site = serve_site()
 for tab_count in [1, 4]:
-    with tempfile.TemporaryDirectory(ignore_cleanup_errors=True) as folder:
+    with new_profile() as folder:
         win_and_kill(site, folder, WINS[:tab_count])

@@ -3,7 +3,8 @@
 import sys
 
 sys.dont_write_bytecode = True
-from support.chromium import HAS_SAVED, NEVER_ANSWERS, REFUSES, Tab, new_browser, serve_site
+from support.chromium import (HAS_SAVED, NEVER_ANSWERS, REFUSES, Tab, new_browser, old_collection,
+                              serve_site)
 
 UNREAD = "Your saved pictures couldn't be read, so some may be missing. Reloading tries again."
 
@@ -40,7 +41,6 @@ with new_browser() as browser:
 
 # Whichever read fails, and whenever, a tab says so for as long as it lacks a picture. Each fault
 # lasts until `mend`, and a tab's own win doesn't read the rest.
-OLD_COLLECTION = """localStorage['one-flash'] = '{"aims":{"shard":{"spot":231,"tilt":-135}}}'"""
 NO_LOCAL_STORAGE = """Object.defineProperty(window, 'localStorage',
     { get() { throw new DOMException('refused', 'SecurityError') } })"""
 WATCHED = """
@@ -77,7 +77,7 @@ def refuses_only(name):
 
 
 with new_browser() as browser:
-    first = Tab(browser, site, OLD_COLLECTION)
+    first = Tab(browser, site, old_collection(shard=(231, -135)))
     solve(first, "The Kite", 10, -35)
     for fault in [refuses_only("one-flash-wins"), refuses_only("one-flash-forgettings"), NO_LOCAL_STORAGE]:
         expect_warning(Tab(browser, site, fault))

@@ -63,6 +63,12 @@ REFUSES = "indexedDB.open = () => { throw new DOMException('refused', 'SecurityE
 NEVER_ANSWERS = "indexedDB.open = () => new EventTarget()"
 
 
+def old_collection(**aims):
+    """A script that leaves aims, as in `kite=(10, -35)`, just as an earlier version saved them."""
+    saved = {"aims": {stone: {"spot": spot, "tilt": tilt} for stone, (spot, tilt) in aims.items()}}
+    return f"localStorage['one-flash'] = '{json.dumps(saved, separators=(',', ':'))}';"
+
+
 class QuietHandler(http.server.SimpleHTTPRequestHandler):
     def log_message(self, *_):
         pass
@@ -129,11 +135,15 @@ class Browser:
                 return reply["result"]
 
 
+def new_profile():
+    """A folder for what a browser keeps, so that a second can open what the first left."""
+    return tempfile.TemporaryDirectory(ignore_cleanup_errors=True)
+
+
 @contextlib.contextmanager
 def new_browser():
-    with tempfile.TemporaryDirectory(ignore_cleanup_errors=True) as profile:
-        with Browser(profile) as browser:
-            yield browser
+    with new_profile() as profile, Browser(profile) as browser:
+        yield browser
 
 
 class Tab:
