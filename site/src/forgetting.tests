@@ -1,7 +1,8 @@
 import test_tabs { BrowserTab, css, open_tab, wait }
 import ./helpers {
-  aim_at, aim_of, are_columns_empty, expect_in_sight, flash_and_skip, flash_at, flash_stone,
-  forget_it, look_from, open_phone, screen_of, solve,
+  aim_at, aim_of, are_columns_empty, expect_in_sight, expect_picture, flash_and_skip, flash_at,
+  flash_stone, forget_it, look_from, open_phone, screen_of, solve, store_win, warnings,
+  with_damaged_kite,
 }
 import ./rules/puzzles { puzzles }
 
@@ -186,4 +187,96 @@ test "a picture that another tab forgets closes, with its question, and its next
   expect tab.is_visible("2 of 9 stones solved") and tab.count(css("dialog")) == 0
   tab.click("Skip to the end")
   expect tab.is_visible("The Kite, solved")
+}
+
+test "forgetting a picture leaves no earlier win or old aim to show in its place" {
+  tab = open_tab("/")
+  tab.store(:local, each("one-flash", "one-flash.unread"), with_damaged_kite)
+  for tilt in [-134, -136] { solve(tab, "The Prism", 110, tilt) }
+  forget_it(tab)
+  wait(5s)
+  expect warnings(tab).is_empty()
+  tab.reload()
+  expect_picture(tab, 0, none)
+  expect_picture(tab, 1, -135)
+}
+
+test "damage to a forgetting, or to its copy, brings no picture back" {
+  tab = open_tab("/")
+  tab.store(:local, "one-flash", with_damaged_kite)
+  later = `{"puzzle_id":"prism","aim":{"spot":110,"tilt":-134},"time":"2100-01-01T00:00:00Z"}`
+  store_win(tab, "prism-1", later)
+  forget_it(tab)
+  tab.store(:local, "one-flash.forgotten", "nonsense")
+  tab.reload()
+  expect_picture(tab, 0, none)
+
+  key = "one-flash-forgettings/prism-4102444800000"
+  expect tab.stored_file(key) is not none
+  tab.store_file(key, "nonsense".bytes)
+  tab.reload()
+  expect_picture(tab, 0, none)
+  expect_picture(tab, 1, -135)
+}
+
+test "a picture can be forgotten and won again, even if the clock has been put back" {
+  tab = open_tab("/")
+  later = `{"puzzle_id":"prism","aim":{"spot":110,"tilt":-135},"time":"2999-01-01T00:00:00Z"}`
+  store_win(tab, "prism-1", later)
+  forget_it(tab)
+  expect tab.stored_file("one-flash-wins/prism-1") is none
+  store_win(tab, "prism-1", later)
+  tab.reload()
+  expect_picture(tab, 0, none)
+  solve(tab, "The Prism", 110, -134)
+  tab.reload()
+  expect_picture(tab, 0, -134)
+}
+
+test "a forgetting that can't be saved holds in its tab, with a warning, until the next win saves it" {
+  tab = open_tab("/")
+  tab.store(:local, "one-flash", `{"aims":{"prism":{"spot":110,"tilt":-135}}}`)
+  solve(tab, "The Prism", 110, -134)
+  tab.set_storage_full(true)
+  forget_it(tab)
+  tab.click("The Shard")
+  expect_picture(tab, 0, none)
+  expect warnings(tab)
+    == ["This browser couldn't save the change, so The Prism's picture may come back."]
+
+  tab.set_storage_full(false)
+  is_retried = each(false, true)
+  if is_retried { solve(tab, "The Kite", 10, -35) }
+  expect warnings(tab).is_empty() == is_retried
+  tab.reload()
+  expect_picture(tab, 0, if is_retried { none } else { -134 })
+}
+
+test "a win that's saved late doesn't bring back a picture that was forgotten since" {
+  (first, second) = (open_tab("/"), open_tab("/"))
+  solve(first, "The Prism", 110, -135)
+  wait(1s)
+  second.set_storage_full(true)
+  solve(second, "The Prism", 110, -134)
+  second.set_storage_full(false)
+  wait(1s)
+  forget_it(first)
+  expect_picture(second, 0, none)
+  solve(second, "The Kite", 10, -35)
+  first.reload()
+  expect_picture(first, 0, none)
+}
+
+test "a forgetting that's saved late doesn't take a picture that was won since" {
+  (first, second) = (open_tab("/"), open_tab("/"))
+  solve(first, "The Prism", 110, -135)
+  first.set_storage_full(true)
+  forget_it(first)
+  first.set_storage_full(false)
+  wait(1s)
+  solve(second, "The Prism", 110, -134)
+  expect warnings(first).is_empty()
+  solve(first, "The Kite", 10, -35)
+  second.reload()
+  expect_picture(second, 0, -134)
 }

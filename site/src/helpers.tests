@@ -1,4 +1,6 @@
 import test_tabs { BoundingBox, BrowserTab, css, open_blank_tab, open_tab, wait }
+import ./rules/aim { Aim, Tilt }
+import ./rules/puzzles { puzzles }
 
 pub fn aim_at(tab: BrowserTab, spot: Int, tilt: Int) {
   tab.type("Entry", "{spot}")
@@ -102,3 +104,29 @@ pub fn open_phone() -> BrowserTab {
 pub fn open_phone_if(is_touch: Bool) -> BrowserTab {
   if is_touch { open_phone() } else { open_tab("/") }
 }
+
+pub fn caption_of(tab: BrowserTab, name: Str) -> Text {
+  tab.click(name)
+  tab.click("See its picture")
+  caption = tab.texts(css("dialog p"))[0]
+  tab.click("Close")
+  caption
+}
+
+// A picture's angle shows in where its seven colors set off from.
+pub fn expect_picture(tab: BrowserTab, number: Int, tilt: Int?) {
+  (chosen, place) = (puzzles[number], "#picture-{number + 1}")
+  expect tab.count(css(place)) == (if tilt is none { 0 } else { 1 })
+  angle = Tilt(tilt else return)
+  lamp = Aim { ..chosen.answer, tilt: angle }.course(chosen.stone).from
+  start = "{lamp.x.to_fixed(1)},{lamp.y.to_fixed(1)} "
+  expect tab.count(css("{place} polyline[points^='{start}']")) == 7
+}
+
+pub fn store_win(tab: BrowserTab, key: Str, text: Str) {
+  tab.store_file("one-flash-wins/{key}", text.bytes)
+}
+
+// A collection as an earlier version saved it. The Kite's tilt is out of range.
+pub const with_damaged_kite = `{"aims":{"prism":{"spot":110,"tilt":-135},`
+  + `"shard":{"spot":231,"tilt":-135},"kite":{"spot":10,"tilt":999}}}`

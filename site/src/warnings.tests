@@ -115,3 +115,15 @@ test "a Sound switch that can't be saved gets Stet's notice, and no warning abou
   wait(4s)
   expect warnings(tab).is_empty()
 }
+
+test "a picture that couldn't be saved stays, with its warning, when another tab wins" {
+  first = open_tab("/")
+  first.set_storage_full(true)
+  solve(first, "The Prism", 110, -135)
+  first.set_storage_full(false)
+  solve(open_tab("/"), "The Kite", 10, -35)
+  expect first.is_visible("2 of 9 stones solved")
+  expect first.count(css("#picture-1, #picture-3")) == 2
+  expect warnings(first)
+    == ["The Prism's picture couldn't be saved, and may be lost when this tab closes."]
+}
