@@ -4,6 +4,23 @@ import ./rules/puzzles { puzzles }
 
 with test_tabs
 
+test "the bench shows the stone, its cups and their facets" {
+  tab = open_tab("/")
+  expect tab.attribute(css("#bench .outline"), "points") == "0.0,-175.0 155.0,105.0 -155.0,105.0"
+  expect tab.texts(css(".cup")) == ["R", "V"]
+  expect tab.attribute(css(".cup", text: "R"), "transform") == "translate(304 23)"
+  expect tab.attribute(css(".stripe[stroke='#ff3b47']"), "points") == "5.2,-177.9 160.2,102.1"
+  tab.click("The Kite")
+  expect tab.attribute(css(".stripe[stroke='#ff8f26']"), "points") == "-5.2,202.9 -150.2,-57.1"
+}
+
+test "stripes on one facet don't hide each other, and facets are numbered as the list has them" {
+  tab = open_tab("/")
+  expect tab.attribute(css(".stripe[stroke='#c457ff']"), "points") == "9.6,-180.3 164.6,99.7"
+  expect tab.texts(css(".facet-number")) == ["1", "2", "3"]
+  expect tab.attribute(css(".facet-number", text: "2"), "y") == "74"
+}
+
 fn move_to(tab: BrowserTab, x: F64, y: F64) { tab.point_at(css("#bench"), x, y) }
 
 test "dragging from the stone moves the entry, and dragging outside it swings the lamp" {

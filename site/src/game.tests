@@ -1,5 +1,5 @@
-import test_tabs { css, open_tab, wait }
-import ./helpers { aim_at, flash_and_skip, flash_at, lit_cups }
+import test_tabs { css, open_blank_tab, open_tab, wait }
+import ./helpers { aim_at, flash_at, lit_cups }
 
 with test_tabs
 
@@ -17,22 +17,6 @@ test "a flash sets off in seven colors, and lights the cups only when it gets to
   tab.click("Flash")
   wait(500ms)
   expect tab.count(css(".spark")) == 7 and lit_cups(tab).is_empty()
-}
-
-test "rays are drawn where the light goes" {
-  tab = open_tab("/")
-  aim_at(tab, 62, 0)
-
-  // It goes straight up from the base to the middle of the right side, and is reflected there.
-  upward = "polyline[points='77.5,105.0 77.5,-35.0']"
-  expect tab.count(css(".guide {upward}")) == 7
-
-  // Red leaves the left side 33.7° above level, and the guide follows it for only 60 more.
-  expect tab.count(css(".guide .red polyline[points='-37.6,-107.1 -87.5,-140.4']")) == 1
-  flash_and_skip(tab)
-  expect tab.attribute(css(".beam.green"), "stroke") == "#35e66e"
-  expect tab.count(css(".fan {upward}")) == 7 and tab.count(css(".guide")) == 0
-  expect tab.count(css(".fan polyline[points='77.5,-35.0 -37.6,-107.1']")) >= 7
 }
 
 test "aiming again stops a flash where it is" {
@@ -77,4 +61,17 @@ test "the longest flash of all, which turns 2,719 times, plays out in half a min
   tab.click("Flash")
   wait(30s)
   expect tab.value("Time") == "500" and tab.count(css(".fan polyline")) > 2_719
+}
+
+test "a newcomer is shown a flash, unless they've asked for less motion" {
+  is_reduced = each(false, true)
+  tab = open_blank_tab()
+  tab.set_reduced_motion(is_reduced)
+  tab.visit("/")
+  tab.set_frame_rate(10)
+  wait(6s)
+  expect lit_cups(tab).size == (if is_reduced { 0 } else { 1 })
+  expect tab.is_visible("0 of 9 stones solved") and tab.count(css(".coaching")) == 1
+  tab.click("The Kite")
+  expect tab.count(css(".coaching")) == 0
 }

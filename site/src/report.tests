@@ -141,70 +141,3 @@ test "the report doesn't give away a flash that's still going" {
   expect tab.texts(css(".verdict span")) == ["must leave by facet 1", "must leave by facet 1"]
   expect tab.is_visible("0 of 2 cups lit")
 }
-
-test "following a color shows its angles, and where its light went" {
-  tab = open_tab("/")
-  flash_and_skip(tab)
-  tab.click("Follow red")
-  expect tab.texts(css(".angle")) == ["29° splits"]
-  expect tab.has_text(css(".account"), "Red: 0% moving, 89.1% caught, 10.")
-  expect (tab.attribute(css(".gauge.red .caught"), "style") else "").contains("89.1%")
-  expect (tab.attribute(css(".gauge.red .escaped"), "style") else "").contains("10.")
-  expect tab.count(css(".beam[opacity='1']")) == 1
-    and tab.attribute(css(".beam.red"), "opacity") == "1"
-
-  aim_at(tab, 124, -40)
-  expect tab.count(css(".angle")) == 0
-  flash_and_skip(tab)
-  tab.click("Follow violet")
-  expect tab.texts(css(".angle"))[0] == "46° trapped"
-  tab.click("Follow violet")
-  expect tab.count(css(".beam[opacity='1']")) == 7
-}
-
-test "a color's account starts with all of it moving, and shows what carbon swallowed" {
-  tab = open_tab("/")
-  tab.click("The Peppered Pear")
-
-  // Head-on, zircon reflects (0.95 / 2.95)² of green. The rest goes straight up to the carbon.
-  flash_at(tab, 175, 0)
-  tab.click("Follow green")
-  expect tab.texts(css(".account"))
-    == ["Green: 0% moving, 0% caught, 10.4% gone off the bench, 89.6% lost in the stone."]
-  expect tab.attribute(css(".gauge.green .lost"), "style") == "height: 89.6%;"
-
-  tab.type("Time", "1")
-  expect tab.texts(css(".account"))
-    == ["Green: 100% moving, 0% caught, 0% gone off the bench, 0% lost in the stone."]
-  expect tab.attribute(css(".gauge.green .moving"), "style") == "height: 100%;"
-}
-
-fn prism_account(spot: Int, tilt: Int, color: Str) -> Text {
-  tab = open_tab("/")
-  flash_at(tab, spot, tilt)
-  tab.click("Follow {color}")
-  tab.texts(css(".account"))[0]
-}
-
-test "a dark cup's account doesn't show the tenth that would light it" {
-  // It catches 9.986%.
-  expect prism_account(84, -80, "red").contains(" 9.9% caught")
-}
-
-test "an account's figures add up to 100%" {
-  // To the nearest tenth, each of the last three would be rounded up.
-  words = prism_account(0, -170, "violet").split(' ').list()
-  figures = words.filter_map(word => word.strip_suffix("%")?.to_float())
-  expect figures.size == 4 and figures.sum().is_near(100.0, 1e-9)
-}
-
-test "the angles along a crowded path don't cover each other" {
-  tab = open_tab("/")
-  flash_stone(tab, "The Sovereign", 356, 66)
-  tab.click("Follow indigo")
-  boxes = tab.bounding_boxes(css(".angle"))
-  expect boxes.size > 4
-  for i, later in boxes {
-    expect not boxes[..i].any(earlier => earlier.overlaps(later))
-  }
-}

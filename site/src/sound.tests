@@ -114,3 +114,10 @@ test "a winning lead fills no column, rings no cup and solves nothing, until Fla
   flash_and_skip(tab)
   expect Speaker.heard.size == 3 and tab.is_visible("The Brilliant, solved")
 }
+
+test "sound stays off after a reload" {
+  tab = open_tab("/")
+  tab.click("Sound on")
+  tab.reload()
+  expect tab.is_visible("Sound off")
+}

@@ -1,9 +1,25 @@
 import test_tabs { BrowserTab, css, open_tab }
-import ../helpers { flash_stone }
+import ../helpers { aim_at, flash_and_skip, flash_stone }
 import ../rules/aim { Aim }
 import ../rules/puzzles { puzzles }
 
 with test_tabs
+
+test "rays are drawn where the light goes" {
+  tab = open_tab("/")
+  aim_at(tab, 62, 0)
+
+  // It goes straight up from the base to the middle of the right side, and is reflected there.
+  upward = "polyline[points='77.5,105.0 77.5,-35.0']"
+  expect tab.count(css(".guide {upward}")) == 7
+
+  // Red leaves the left side 33.7° above level, and the guide follows it for only 60 more.
+  expect tab.count(css(".guide .red polyline[points='-37.6,-107.1 -87.5,-140.4']")) == 1
+  flash_and_skip(tab)
+  expect tab.attribute(css(".beam.green"), "stroke") == "#35e66e"
+  expect tab.count(css(".fan {upward}")) == 7 and tab.count(css(".guide")) == 0
+  expect tab.count(css(".fan polyline[points='77.5,-35.0 -37.6,-107.1']")) >= 7
+}
 
 // This solves the last stone, and has rays that are very faint and often turned.
 const long_aim = Aim { spot: 350, tilt: 72 }

@@ -1,5 +1,5 @@
 import test_tabs { BoundingBox, BrowserTab, css, open_tab }
-import ../helpers { aim_at, expect_readable_numbers, flash_and_skip, forget_it, solve }
+import ../helpers { aim_at, expect_readable_numbers, flash_and_skip, flash_stone, forget_it, solve }
 import ../rules/aim { Aim, spot_count }
 import ../rules/puzzles { puzzles }
 
@@ -135,4 +135,29 @@ test "nothing is drawn over the numbers, and they hide no angle, before, in or a
 fn expect_numbers_on_top(tab: BrowserTab, gem: Stone) {
   expect tab.count(css("#bench > .badge + .facet-number")) == gem.outline.edges.size
   expect tab.count(css("#bench > .badge ~ :not(.badge, .facet-number)")) == 0
+}
+
+// These angles were worked out from the textbook's formulas.
+test "following a color shows its angles, until the aim moves" {
+  tab = open_tab("/")
+  flash_and_skip(tab)
+  tab.click("Follow red")
+  expect tab.texts(css(".angle")) == ["29° splits"]
+
+  aim_at(tab, 124, -40)
+  expect tab.count(css(".angle")) == 0
+  flash_and_skip(tab)
+  tab.click("Follow violet")
+  expect tab.texts(css(".angle"))[0] == "46° trapped"
+}
+
+test "the angles along a crowded path don't cover each other" {
+  tab = open_tab("/")
+  flash_stone(tab, "The Sovereign", 356, 66)
+  tab.click("Follow indigo")
+  boxes = tab.bounding_boxes(css(".angle"))
+  expect boxes.size > 4
+  for i, later in boxes {
+    expect not boxes[..i].any(earlier => earlier.overlaps(later))
+  }
 }

@@ -69,7 +69,8 @@ test "a tenth is bright enough, and a tie goes to the lower Entry" {
   expect leads_from(rays, cup, slab).map(lead => lead.aim.spot) == [27, 24, 26]
 }
 
-// A model from the ticket's words. It tries the facet's every spot, and every half degree.
+// A slow model of the rule for leads, which README.md gives under "Working back from a cup". It
+// tries the facet's every spot, and every half degree.
 fn modeled_aims(rays: [Ray], cup: Cup, chosen: Puzzle) -> List<Aim> {
   gem = chosen.stone
   var found = List<(Int, Int, Tilt)>()
