@@ -1,6 +1,6 @@
 svg {
   display: block;
-  width: min(100%, max(var(--bench-room), 18rem));
+  width: var(--bench-width);
   margin-inline: auto;
   scroll-margin-block: 0.25rem;
   cursor: grab;

@@ -13,8 +13,3 @@ input { width: 100%; min-width: 0; }
 
 .fire { min-height: 2.9rem; font-size: 1.05rem; scroll-margin-block: 0.5rem; }
 .timeline { display: flex; align-items: center; gap: 0.5rem; }
-
-/* On a phone, the button goes right under the bench, so that both are in sight. */
-@media (width < 48rem) {
-  .fire { order: -1; margin-bottom: 0.5rem; }
-}

@@ -26,10 +26,3 @@ section {
 .lead small { color: var(--brass); font-size: 0.82rem; }
 .lead[aria-current="true"] { box-shadow: inset 0 0 0 1px var(--brass); }
 .invitation { color: var(--muted-foreground); font-size: 0.82rem; }
-
-/* Where the sliders and the list of cups can't be in sight too, this goes first, and then Flash. */
-@media (width < 48rem), (height < 44rem), (pointer: coarse) and (height < 56rem) {
-  section { order: -1; margin-block: -0.625rem; }
-  section :global(.dial p) { margin: 0; }
-  :global(.panel:has(#look-back) #flash) { order: -1; }
-}

@@ -19,6 +19,6 @@ h2 { margin: 0; color: var(--brass); font: italic 1.6rem var(--font-heading); }
 p { margin: 0; color: var(--muted-foreground); }
 
 /* Here the buttons take two lines. */
-@media (max-width: 28rem) {
+@media (width <= 28rem) {
   .showcase :global(.picture) { max-height: calc(100dvh - 14.75rem); }
 }

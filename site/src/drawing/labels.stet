@@ -6,6 +6,8 @@ import ../rules/geometry { Edge, Vector }
 import ../rules/ray { Ray }
 import ../rules/stone { Stone }
 
+// Numbers and angles are placed for this radius on every screen. app.css has it too, as the usual
+// `--badge-radius`, but draws a badge at 19.5 on the smallest benches and at 13 on the largest.
 const badge_radius = 18.0
 
 // This is placed between the rays of the opening flash.
