@@ -12,6 +12,7 @@ import ./ledger { Ledger }
 import ./look_back { LookBack }
 import ./report { Report }
 import ./rules/puzzles { puzzles }
+import ./saving/records
 import ./showcase { Showcase }
 import ./sound { SoundSwitch }
 import ./speaker { Speaker, WebAudio }
@@ -22,6 +23,11 @@ with Speaker = WebAudio {}
 
 // No picture is forgotten unless the player has said yes to a question.
 claim before collection.forget(_) { dialog.confirm returned true }
+
+// The claims about `forget` and `keep` would say little if other code could go around them.
+claim never uses records.add_forgetting except [collection.forget]
+claim never uses records.add_win except [collection.keep]
+claim never uses records.remove_wins except [collection.forget, collection.keep]
 
 view Page() {
   if not game.has_opened { return }
